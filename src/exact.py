@@ -1,0 +1,13 @@
+"""The Python side of exact.stet."""
+import fractions
+
+from stet import Fraction, Target
+
+
+def to_stet(value: fractions.Fraction) -> Fraction:
+    return Fraction(value.numerator, value.denominator)
+
+
+def target(planet: str, shaft: str) -> Target:
+    planet_days, shaft_days = fractions.Fraction(planet), fractions.Fraction(shaft)
+    return Target(to_stet(planet_days), to_stet(shaft_days), to_stet(shaft_days / planet_days))

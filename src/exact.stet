@@ -1,0 +1,41 @@
+// Asks Python's fractions module for exact values. exact.py answers the port.
+import ./fraction { Fraction }
+
+// A number of days, as the builder wrote it. Python would also read 1e999999999, and never finish.
+pub type Period = Text
+  where is_period(it),
+    "has to be a number of days above 0, such as 87.9691 or 1/24, in at most 100 characters"
+
+fn is_period(text: Str) -> Bool {
+  if text.size > 100 { return false }
+  if text.cut('/') is (top, some(bottom)) { return is_counting(top) and is_counting(bottom) }
+  (whole, places) = text.cut('.')
+  is_counting("{whole}{places else ""}")
+}
+
+// Whether the text is all digits, and isn't zero.
+fn is_counting(text: Str) -> Bool {
+  text.bytes.all(byte => byte.is_digit()) and text.bytes.any(byte => byte != '0')
+}
+
+// The periods are in days, and `ratio` is the planet's turns for each turn of the shaft.
+pub data Target { planet: Fraction, shaft: Fraction, ratio: Fraction }
+
+pub port Exact {
+  target(planet: Str, shaft: Str) readonly -> Target
+}
+
+pub data WrongTarget {}
+
+// Python's division is checked by cross-multiplication. Its reading of the digits is trusted.
+pub fn target(planet: Period, shaft: Period) -> Target {
+  claim if succeeds {
+    result.ratio.top() * result.planet.top() * result.shaft.bottom()
+      == result.ratio.bottom() * result.planet.bottom() * result.shaft.top()
+  }
+
+  answer = Exact.target(planet, shaft)
+  if not answer.planet.is_positive() or not answer.shaft.is_positive() { fail WrongTarget {} }
+  if answer.ratio.compare(answer.shaft.over(answer.planet)) != 0 { fail WrongTarget {} }
+  answer
+}
