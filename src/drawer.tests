@@ -1,0 +1,34 @@
+test "sizes come from ranges, lists and both options" {
+  expect Drawer.parse(["12-14, 127", "1000"], ["48x2,13", "1-2"]).sizes()
+    == [1, 2, 12, 13, 14, 48, 127, 1000]
+}
+
+test "an owned wheel can be used as often as it's listed, and no more" {
+  drawer = Drawer.parse([], ["48x2,60", "48", "20-21x2"])
+  expect drawer.can_supply([48, 60, 48, 48, 20, 20, 21, 21])
+  expect not drawer.can_supply([48, 48, 48, 48])
+  expect not drawer.can_supply([60, 48, 60])
+  expect not drawer.can_supply([61])
+}
+
+test "a size that can be cut never runs out, even if one is owned" {
+  expect Drawer.parse(["30"], ["30"]).can_supply(List.filled(13, 30))
+}
+
+fn problem_with(cut: [Text], own: [Text]) -> Problem? {
+  _ = Drawer.parse(cut, own) catch e { return e.problem }
+  none
+}
+
+test "a bad entry is refused" {
+  expect problem_with([each("", "0", "1001", "12,", "-5", "5-", "1-2-3", "+4", "ten")], [])
+    == :bad_teeth
+  expect problem_with(["60-12"], []) == :backward_range
+  expect problem_with(["60x2"], []) == :counted_cut
+  expect problem_with([], [each("60x", "60x0", "60x-1", "60x2x2")]) == :bad_count
+  expect problem_with([], ["60x{1 << 56},60"]) == :too_many
+}
+
+test "any text is either read or refused" (cut: List<Text>, own: List<Text>) {
+  _ = problem_with(cut, own)
+}
