@@ -11,3 +11,7 @@ def to_stet(value: fractions.Fraction) -> Fraction:
 def target(planet: str, shaft: str) -> Target:
     planet_days, shaft_days = fractions.Fraction(planet), fractions.Fraction(shaft)
     return Target(to_stet(planet_days), to_stet(shaft_days), to_stet(shaft_days / planet_days))
+
+
+def lowest_terms(ratio: Fraction) -> Fraction:
+    return to_stet(fractions.Fraction(ratio.numerator, ratio.denominator))

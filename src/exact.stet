@@ -23,6 +23,7 @@ pub data Target { planet: Fraction, shaft: Fraction, ratio: Fraction }
 
 pub port Exact {
   target(planet: Str, shaft: Str) readonly -> Target
+  lowest_terms(ratio: Fraction) readonly -> Fraction
 }
 
 pub data WrongTarget {}

@@ -37,3 +37,7 @@ test "a wrong division from Python is caught" {
 
   expect target("2", "1") fails WrongTarget {}
 }
+
+test "Python reduces a ratio" {
+  expect Exact.lowest_terms(Fraction(140, 660)) == Fraction(7, 33)
+}

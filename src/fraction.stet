@@ -38,6 +38,18 @@ pub fn Fraction.over(self, divisor: Fraction) -> Fraction {
   }
 }
 
+// How far apart the two are.
+pub fn Fraction.distance(self, other: Fraction) -> Fraction {
+  claim result.top() == (@top() * other.bottom() - other.top() * @bottom()).abs()
+  claim result.bottom() == @bottom() * other.bottom()
+
+  Fraction {
+    numerator: @numerator.mul(other.denominator).sub(other.numerator.mul(@denominator)).abs(),
+    denominator: @denominator.mul(other.denominator),
+  }
+}
+
+expect Fraction(1, 3).distance(Fraction(1, 2)) == Fraction(1, 6)
 expect Fraction(2, 4).compare(Fraction(1, 2)) == 0
 expect Fraction(1, 2).over(Fraction(3, 4)) == Fraction(4, 6)
 

@@ -1,0 +1,49 @@
+// Checks a proposed train from scratch. Nothing that the search or Python says is taken on trust.
+import ./drawer { Drawer }
+import ./fraction { Fraction }
+import ./train { Direction, Train, driven_product, driver_product }
+
+// What the builder asked for. `target` is the planet's turns for each turn of the shaft.
+pub data Request { target: Fraction, direction: Direction, drawer: Drawer }
+
+// A train from the search, and the ratio that Python reduced it to.
+pub data Candidate { train: Train, ratio: Fraction }
+
+// `miss` is the measure of accuracy: the turns that the planet gains or loses in a turn of the
+// shaft.
+pub data Survivor { train: Train, ratio: Fraction, miss: Fraction }
+
+pub spec fn Request.allows(self, train: Train, ratio: Fraction) -> Bool {
+  train.stages.size > 0
+    and @drawer.covers(train.wheels())
+    and train.direction() == @direction
+    and ratio.top() * driven_product(train.stages) == driver_product(train.stages) * ratio.bottom()
+}
+
+pub spec fn Request.is_met_by(self, survivor: Survivor) -> Bool {
+  ratio = survivor.ratio
+  @allows(survivor.train, ratio)
+    and survivor.miss.top()
+      == (ratio.top() * @target.bottom() - @target.top() * ratio.bottom()).abs()
+    and survivor.miss.bottom() == ratio.bottom() * @target.bottom()
+}
+
+pub fn Request.recheck(self, candidate: Candidate) -> Survivor? {
+  claim (result is not none) == @allows(candidate.train, candidate.ratio)
+  claim if result is some(survivor) { survivor.train == candidate.train and @is_met_by(survivor) }
+
+  // No false match: a train is exact just when its true tooth products give the target.
+  claim if result is some(survivor) {
+    stages = candidate.train.stages
+    survivor.is_exact()
+      == (driver_product(stages) * @target.bottom() == @target.top() * driven_product(stages))
+  }
+
+  Candidate { train, ratio } = candidate
+  if train.stages.is_empty() or train.direction() != @direction { return none }
+  if not @drawer.can_supply(train.wheels()) { return none }
+  if ratio.compare(train.ratio()) != 0 { return none }
+  Survivor { train, ratio, miss: ratio.distance(@target) }
+}
+
+pub fn Survivor.is_exact(self) -> Bool { @miss.numerator.is_zero() }
