@@ -1,0 +1,54 @@
+// Ranks the trains that survive their recheck. Only this module can make a Shortlist.
+import ./recheck { Candidate, Request, Survivor }
+
+// The entries are in order, simplest first. `rejected` counts the candidates that failed their
+// recheck, which only a bug in the search or in Python can cause.
+pub type Shortlist {
+  pub readonly request: Request,
+  pub readonly entries: List<Survivor>,
+  pub readonly rejected: Size,
+}
+  // Every train can be built from the drawer, turns the right way, and has its true ratio and miss.
+  claim every entry in @entries { @request.is_met_by(entry) }
+
+  // No train is listed beside one that's both simpler and more accurate.
+  claim every a in @entries {
+    every b in @entries { not is_simpler_and_closer(a, b) }
+  }
+
+spec fn is_simpler_and_closer(a: Survivor, b: Survivor) -> Bool {
+  a.train.wheels().size < b.train.wheels().size
+    and a.miss.top() * b.miss.bottom() < b.miss.top() * a.miss.bottom()
+}
+
+// Whether `a` is better than `b` in one way, and no worse in the other.
+fn beats(a: Survivor, b: Survivor) -> Bool {
+  claim if is_simpler_and_closer(a, b) { result }
+
+  extra_wheels = a.train.wheel_count() - b.train.wheel_count()
+  extra_miss = a.miss.compare(b.miss)
+  extra_wheels <= 0 and extra_miss <= 0 and (extra_wheels < 0 or extra_miss < 0)
+}
+
+fn unbeaten(survivors: [Survivor]) -> List<Survivor> {
+  claim every entry in result { survivors.has(entry) }
+  claim every entry in result {
+    every other in survivors { not beats(other, entry) }
+  }
+
+  // Nothing is left out without a reason.
+  claim every survivor in survivors {
+    result.has(survivor) or any other in survivors { beats(other, survivor) }
+  }
+
+  survivors
+    .filter(survivor => not survivors.any(other => beats(other, survivor)))
+    .sorted_by(survivor => survivor.train.wheel_count())
+}
+
+pub fn Shortlist.new(request: Request, candidates: [Candidate]) -> Shortlist {
+  claim identical(result.request, request)
+
+  survivors = candidates.filter_map(candidate => request.recheck(candidate))
+  Shortlist { request, entries: unbeaten(survivors), rejected: candidates.size - survivors.size }
+}
