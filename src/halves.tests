@@ -1,0 +1,23 @@
+test "a product uses each wheel only as often as the drawer has it" {
+  expect products(Drawer.parse([], ["2,3,5"]), 2, 99) == [6, 10, 15]
+  expect products(Drawer.parse(["2"], ["3x2,5"]), 3, 99) == [8, 12, 18, 20, 30, 45]
+  expect products(Drawer.parse([], ["2,3"]), 3, 99) == []
+}
+
+test "equal products are kept once, and too many are refused" {
+  drawer = Drawer.parse([], ["2,3,4,6"])
+  expect products(drawer, 2, 5) == [6, 8, 12, 18, 24]
+  expect products(drawer, 2, 4) is none
+}
+
+test "the largest half fits, and can be factored" {
+  largest = 1_000_000_000_000_000_000
+  expect products(Drawer.parse(["{drawer.max_teeth}"], []), max_stages, 1) == [largest]
+  expect factorings(largest, max_stages, [999, 1000]) == [List.filled(max_stages, 1000)]
+}
+
+test "every factoring is found, once" {
+  expect factorings(36, 2, [2, 3, 4, 6, 9, 12]) == [[3, 12], [4, 9], [6, 6]]
+  expect factorings(24, 3, [2, 3, 4, 6]) == [[2, 2, 6], [2, 3, 4]]
+  expect factorings(35, 2, [2, 5]) == []
+}
