@@ -29,6 +29,11 @@ pub spec fn Drawer.covers(self, wheels: [Teeth]) -> Bool {
   }
 }
 
+// Whether there are this many wheels, of any sizes.
+pub fn Drawer.has_at_least(self, count: Int) -> Bool {
+  @cuttable.size > 0 or @owned.values().sum(held => i128(held)) >= count
+}
+
 // Returns each size that can be had, smallest first.
 pub fn Drawer.sizes(self) -> List<Teeth> {
   var sizes = List<Teeth>()
