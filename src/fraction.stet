@@ -28,6 +28,14 @@ pub fn Fraction.compare(self, other: Fraction) -> Int {
   @numerator.mul(other.denominator).compare(other.numerator.mul(@denominator))
 }
 
+pub fn Fraction.times(self, factor: Int) -> Fraction {
+  Fraction { numerator: @numerator.mul_int(factor), denominator: @denominator }
+}
+
+pub fn Fraction.floor(self) -> Integer {
+  @numerator.div_rounded(@denominator, :floor) else panic("a denominator is never zero")
+}
+
 pub fn Fraction.over(self, divisor: Fraction) -> Fraction {
   require divisor.is_positive()
   claim result.top() == @top() * divisor.bottom() and result.bottom() == @bottom() * divisor.top()
@@ -50,6 +58,7 @@ pub fn Fraction.distance(self, other: Fraction) -> Fraction {
 }
 
 expect Fraction(1, 3).distance(Fraction(1, 2)) == Fraction(1, 6)
+expect Fraction(2, 3).times(4).floor() == Integer.from_int(2)
 expect Fraction(2, 4).compare(Fraction(1, 2)) == 0
 expect Fraction(1, 2).over(Fraction(3, 4)) == Fraction(4, 6)
 
