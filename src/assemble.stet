@@ -46,7 +46,8 @@ fn Bench.join(self, drivers: List<Teeth>, driven: List<Teeth>) -> Train? {
   stages = List.filled_by(@stage_count, at => Stage { driver: drivers[at], driven: driven[at] })
   if not @has_idler { return Train { stages } }
 
-  idler = @sizes.first_where(teeth => @drawer.can_supply(wheels + [teeth]))
-    else panic("Bench.of saw enough wheels for an idler")
+  idler = @sizes.first_where(
+    teeth => @drawer.can_supply_count(teeth, wheels.count(used => used == teeth) + 1)
+  ) else panic("Bench.of saw enough wheels for an idler")
   Train { stages, idler }
 }

@@ -28,12 +28,14 @@ pub fn Fraction.compare(self, other: Fraction) -> Int {
   @numerator.mul(other.denominator).compare(other.numerator.mul(@denominator))
 }
 
-pub fn Fraction.times(self, factor: Int) -> Fraction {
+pub fn Fraction.times(take self, factor: Int) -> Fraction {
   Fraction { numerator: @numerator.mul_int(factor), denominator: @denominator }
 }
 
-pub fn Fraction.floor(self) -> Integer {
-  @numerator.div_rounded(@denominator, :floor) else panic("a denominator is never zero")
+pub fn Fraction.floor(self) -> Integer { @round(:floor) }
+
+pub fn Fraction.round(self, rounding: Round) -> Integer {
+  @numerator.div_rounded(@denominator, rounding) else panic("a denominator is never zero")
 }
 
 pub fn Fraction.over(self, divisor: Fraction) -> Fraction {
