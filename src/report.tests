@@ -1,0 +1,42 @@
+import ./drawer { Drawer }
+import ./recheck { Candidate, Request }
+import ./train { Stage }
+
+test "a report shows each mesh, the idler, and which way the planet drifts" {
+  request = Request {
+    target: Fraction(1, 12),
+    direction: :opposite,
+    drawer: Drawer.parse(["8-200"], []),
+  }
+
+  first = Stage { driver: 8, driven: 24 }
+  candidates = [
+    Train { stages: [Stage { driver: 8, driven: 100 }] },
+    Train { stages: [first, Stage { driver: 50, driven: 199 }], idler: 9 },
+    Train { stages: [first, Stage { driver: 10, driven: 20 }, Stage { driver: 10, driven: 20 }] },
+  ].map(layout => Candidate { train: layout, ratio: layout.ratio() })
+
+  // The first misses by 1/300 of a turn a day, which is 1.2°, and the second by 1/2388.
+  expect report(Shortlist(request, candidates), Fraction(1, 1)) == """
+    Target: 1/12 turns of the planet for each turn of the shaft, the opposite way round.
+
+    2 wheels: loses 1° in 0.833 days
+      ratio 8/100, period about 12.5 days
+      8  on the shaft  drives  100  on the planet
+
+    5 wheels: gains 1° in 6.63 days
+      ratio 400/4776, period about 11.94 days
+       8  on the shaft  drives   24  on arbor A
+      50  on arbor A    drives    9  (idler)
+       9  (idler)       drives  199  on the planet
+
+    6 wheels: exact, never drifts
+      ratio 800/9600, period about 12 days
+       8  on the shaft  drives  24  on arbor A
+      10  on arbor A    drives  20  on arbor B
+      10  on arbor B    drives  20  on the planet
+
+    Wheels on the same arbor turn together. Drift is measured against the periods as entered.
+
+    """
+}
