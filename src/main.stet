@@ -1,22 +1,78 @@
-// The command: reads the options, and prints the ratio that a train has to match.
+// The command: reads the options, searches, rechecks and prints the shortlist.
 import cli
 import io
-import ./exact { Period }
+import system
+import ./drawer { Drawer }
+import ./exact { Exact, Period }
+import ./halves { StageCount }
+import ./recheck { Candidate, Request }
+import ./report
+import ./search
+import ./shortlist { Shortlist }
+import ./train
 
 // Finds gear trains that keep an orrery's planet in step with the sky.
 data Options {
   planet: Period,  // the planet's period, such as 87.9691
-  shaft: Period,   // the time that one turn of the driving shaft stands for, such as 365.25 or 1/24
+  shaft: Period,  // the time that a turn of the driving shaft stands for, such as 7 or 1/24
+  cut: List<Text>,  // tooth counts that you can cut any number of, such as 12-100,127
+  own: List<Text>,  // wheels that you have, such as 20,48x2,60 for a 20, two 48s and a 60
+  opposite: Bool,  // turn the planet the opposite way to the shaft
+  stages: StageCount = 4,  // the most pairs of wheels in a train
+} where cut.size + own.size > 0, "list your wheels with --cut, --own or both"
+
+Options is cli.Cli {
+  planet as "--planet DAYS",
+  shaft as "--shaft DAYS",
+  cut as "--cut TEETH",
+  own as "--own TEETH",
+  stages as "--stages N"
 }
 
-Options is cli.Cli { planet as "--planet DAYS", shaft as "--shaft DAYS" }
+const no_train: u8 = 1
+const bad_usage: u8 = 2
+const failed_recheck: u8 = 3
+
+fn complain(exit_code: u8, message: Str) -> u8 {
+  io.report(exit_code, "orrery: {system.unquoted_line(message)}")
+}
 
 fn main() -> u8 {
   options = cli.read<Options>("orrery") catch e { return cli.report(e) }
-  target = exact.target(options.planet, options.shaft) catch _ {
-    return io.report(3, "orrery: Python's target failed its recheck")
+  wheels = Drawer.parse(options.cut, options.own) catch e {
+    return complain(bad_usage, "\"{e.entry}\": {e.problem.message}")
   }
 
-  Console.print("Target: {target.ratio} turns of the planet for each turn of the shaft.")
+  target = exact.target(options.planet, options.shaft) catch _ {
+    return complain(failed_recheck, "Python's target failed its recheck, which is a bug")
+  }
+
+  direction: train.Direction = if options.opposite { :opposite } else { :same }
+  request = Request { target: target.ratio, direction, drawer: wheels }
+  outcome = search.search(request, options.stages)
+  if outcome.trains.is_empty() {
+    return complain(
+      no_train,
+      "too few wheels: a train takes two, and an idler too unless you ask for --opposite",
+    )
+  }
+
+  list = Shortlist(request, outcome.trains.map(found => {
+    Candidate { train: found, ratio: Exact.lowest_terms(found.ratio()) }
+  }))
+
+  Console.print(report.report(list, target.shaft).trim_end())
+
+  if outcome.gave_up_at is some(stages) {
+    Console.print(
+      "Trains of {stages} or more stages weren't searched, as there are too many. List fewer sizes to reach them."
+    )
+  }
+
+  if list.rejected > 0 {
+    left_out = list.rejected.with_noun("train", "trains")
+    return complain(failed_recheck, "left out {left_out} that failed the recheck, which is a bug")
+  }
+
   0
 }
