@@ -24,6 +24,11 @@ spec fn is_simpler_and_closer(a: Survivor, b: Survivor) -> Bool {
 // Whether `a` is better than `b` in one way, and no worse in the other.
 fn beats(a: Survivor, b: Survivor) -> Bool {
   claim if is_simpler_and_closer(a, b) { result }
+  claim if result {
+    a.train.wheels().size <= b.train.wheels().size
+      and a.miss.top() * b.miss.bottom() <= b.miss.top() * a.miss.bottom()
+      and a != b
+  }
 
   extra_wheels = a.train.wheel_count() - b.train.wheel_count()
   extra_miss = a.miss.compare(b.miss)
@@ -46,9 +51,31 @@ fn unbeaten(survivors: [Survivor]) -> List<Survivor> {
     .sorted_by(survivor => survivor.train.wheel_count())
 }
 
+fn survivors_of(request: Request, candidates: [Candidate]) -> List<Survivor> {
+  claim every survivor in result {
+    any candidate in candidates { request.recheck(candidate) == survivor }
+  }
+
+  claim every candidate in candidates {
+    if request.recheck(candidate) is some(survivor) { result.has(survivor) }
+  }
+
+  candidates.filter_map(candidate => request.recheck(candidate))
+}
+
 pub fn Shortlist.new(request: Request, candidates: [Candidate]) -> Shortlist {
   claim identical(result.request, request)
 
-  survivors = candidates.filter_map(candidate => request.recheck(candidate))
+  // A sound candidate is listed unless another sound one beats it, and nothing that it beats is.
+  claim every candidate in candidates {
+    if request.recheck(candidate) is some(survivor) {
+      (every entry in result.entries { not beats(survivor, entry) })
+        and (result.entries.has(survivor) or any other in candidates {
+          request.recheck(other) is some(rival) and beats(rival, survivor)
+        })
+    }
+  }
+
+  survivors = survivors_of(request, candidates)
   Shortlist { request, entries: unbeaten(survivors), rejected: candidates.size - survivors.size }
 }
