@@ -17,3 +17,16 @@
 5. The ratio that I'm shown is the one that those wheels give, and my planet keeps its place for at
    least as long as I'm told.
 6. If my wheels can make a train at all, I'm shown one.
+
+## Other rules
+- A train has at least one pair of wheels, even if the planet could sit on the shaft itself.
+- Every mesh is between ordinary spur wheels, and reverses the direction. There are no worms or ring
+  gears, and any wheel can mesh with any other.
+- The idler is the smallest wheel that's left, and sits in the last stage.
+- The smallest driver meshes with the smallest driven wheel, and so on up.
+- Owned wheels aren't preferred to cut ones. A size that's in both lists never runs out.
+- `--cut` and `--own` may be repeated, and owned wheels of one size add up. `--own 20-24x2` is two of
+  each size in the range.
+- A drift time is rounded down, to three significant digits or a whole number. A year is 365.25 days.
+- A search that stops early for its size still exits with 0, since what it lists is right.
+- If there are no wheels that come near the target, the nearest trains are listed all the same.
