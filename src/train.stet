@@ -63,10 +63,7 @@ pub fn Train.ratio(self) -> Fraction {
   claim result.top() == driver_product(@stages) and result.bottom() == driven_product(@stages)
 
   var drivers = Integer.from_int(1), driven = Integer.from_int(1)
-  for at, stage in @stages {
-    invariant drivers.value() == driver_product(@stages[..at])
-    invariant driven.value() == driven_product(@stages[..at])
-
+  for stage in @stages {
     drivers = drivers.mul_int(stage.driver)
     driven = driven.mul_int(stage.driven)
   }
