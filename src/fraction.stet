@@ -18,6 +18,19 @@ pub fn Fraction.new(numerator: Int, denominator: Int) -> Fraction {
 pub spec fn Fraction.top(self) -> Int { @numerator.value() }
 pub spec fn Fraction.bottom(self) -> Int { @denominator.value() }
 
+// A fraction that only claims use. Its comparisons need each `bottom` to be positive.
+pub spec data Rational { top: Int, bottom: Int }
+
+pub spec fn Fraction.value(self) -> Rational { Rational { top: @top(), bottom: @bottom() } }
+
+pub spec fn Rational.is_below(self, other: Rational) -> Bool {
+  @top * other.bottom < other.top * @bottom
+}
+
+pub spec fn Rational.is_at_most(self, other: Rational) -> Bool {
+  @top * other.bottom <= other.top * @bottom
+}
+
 pub fn Fraction.is_positive(self) -> Bool { @numerator.sign() > 0 }
 
 // Returns -1, 0 or 1, as this is less than, equal to or greater than `other`.

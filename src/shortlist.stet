@@ -1,8 +1,8 @@
 // Ranks the trains that survive their recheck. Only this module can make a Shortlist.
 import ./recheck { Candidate, Request, Survivor }
 
-// The entries are in order, simplest first. `rejected` counts the candidates that failed their
-// recheck, which only a bug in the search or in Python can cause.
+// `rejected` counts the candidates that failed their recheck, which only a bug in the search or in
+// Python can cause.
 pub type Shortlist {
   pub readonly request: Request,
   pub readonly entries: List<Survivor>,
@@ -13,22 +13,31 @@ pub type Shortlist {
 
   // No train is listed beside one that's both simpler and more accurate.
   claim every a in @entries {
-    every b in @entries { not is_simpler_and_closer(a, b) }
+    every b in @entries { not (is_simpler(a, b) and is_closer(a, b)) }
   }
 
-spec fn is_simpler_and_closer(a: Survivor, b: Survivor) -> Bool {
-  a.train.wheels().size < b.train.wheels().size
-    and a.miss.top() * b.miss.bottom() < b.miss.top() * a.miss.bottom()
+  // A longer train is only listed if it's more accurate than all the shorter ones.
+  claim every a in @entries {
+    every b in @entries {
+      if is_simpler(a, b) { is_closer(b, a) }
+    }
+  }
+
+  // The simplest comes first.
+  claim every later, b in @entries {
+    every a in @entries[..later] { not is_simpler(b, a) }
+  }
+
+spec fn is_simpler(a: Survivor, b: Survivor) -> Bool {
+  a.train.wheel_count() < b.train.wheel_count()
 }
+
+spec fn is_closer(a: Survivor, b: Survivor) -> Bool { a.miss.value().is_below(b.miss.value()) }
 
 // Whether `a` is better than `b` in one way, and no worse in the other.
 fn beats(a: Survivor, b: Survivor) -> Bool {
-  claim if is_simpler_and_closer(a, b) { result }
-  claim if result {
-    a.train.wheels().size <= b.train.wheels().size
-      and a.miss.top() * b.miss.bottom() <= b.miss.top() * a.miss.bottom()
-      and a != b
-  }
+  claim result
+    == ((is_simpler(a, b) and not is_closer(b, a)) or (is_closer(a, b) and not is_simpler(b, a)))
 
   extra_wheels = a.train.wheel_count() - b.train.wheel_count()
   extra_miss = a.miss.compare(b.miss)
@@ -39,6 +48,16 @@ fn unbeaten(survivors: [Survivor]) -> List<Survivor> {
   claim every entry in result { survivors.has(entry) }
   claim every entry in result {
     every other in survivors { not beats(other, entry) }
+  }
+
+  claim every later, b in result {
+    every a in result[..later] { not is_simpler(b, a) }
+  }
+
+  claim every a in result {
+    every b in result {
+      if is_simpler(a, b) { is_closer(b, a) }
+    }
   }
 
   // Nothing is left out without a reason.

@@ -34,7 +34,11 @@ pub fn Train.wheels(self) -> List<Teeth> {
 }
 
 // The measure of simplicity: a train with fewer wheels is simpler.
-pub fn Train.wheel_count(self) -> Int { 2 * @stages.size + Int(@idler is not none) }
+pub fn Train.wheel_count(self) -> Int {
+  claim result == @wheels().size
+
+  2 * @stages.size + Int(@idler is not none)
+}
 
 pub fn Train.total_teeth(self) -> Int { @wheels().sum(teeth => Int(teeth)) }
 
