@@ -25,7 +25,7 @@ test "rounding to the nearest can carry into the whole part" {
 type Term = Int where 1 <= it <= 1_000_000
 
 test "a time is never overstated, and is within 1%" (top: Term, bottom: Term) {
-  shown = exact.target("1", decimal(Fraction(top, bottom), 3, :floor).replace(",", "")).ratio
+  shown = exact.read_target("1", decimal(Fraction(top, bottom), 3, :floor).replace(",", "")).ratio
   expect shown.compare(Fraction(top, bottom)) <= 0
   expect shown.compare(Fraction(99 * top, 100 * bottom)) > 0
 }

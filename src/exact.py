@@ -1,16 +1,16 @@
 """The Python side of exact.stet."""
 import fractions
 
-from stet import Fraction, Target
+from stet import Fraction, Reading
 
 
 def to_stet(value: fractions.Fraction) -> Fraction:
     return Fraction(value.numerator, value.denominator)
 
 
-def target(planet: str, shaft: str) -> Target:
+def target(planet: str, shaft: str) -> Reading:
     planet_days, shaft_days = fractions.Fraction(planet), fractions.Fraction(shaft)
-    return Target(to_stet(planet_days), to_stet(shaft_days), to_stet(shaft_days / planet_days))
+    return Reading(to_stet(planet_days), to_stet(shaft_days), to_stet(shaft_days / planet_days))
 
 
 def lowest_terms(ratio: Fraction) -> Fraction:

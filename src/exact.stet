@@ -1,5 +1,6 @@
 // Asks Python's fractions module for exact values. exact.py answers the port.
 import ./fraction { Fraction }
+import ./target { Target }
 
 // A number of days, as the builder wrote it. Python would also read 1e999999999, and never finish.
 pub type Period = Text
@@ -18,25 +19,18 @@ fn is_counting(text: Str) -> Bool {
   text.bytes.all(byte => byte.is_digit()) and text.bytes.any(byte => byte != '0')
 }
 
-// The periods are in days, and `ratio` is the planet's turns for each turn of the shaft.
-pub data Target { planet: Fraction, shaft: Fraction, ratio: Fraction }
+// What Python made of the periods, before it's checked.
+pub data Reading { planet: Fraction, shaft: Fraction, ratio: Fraction }
 
 pub port Exact {
-  target(planet: Str, shaft: Str) readonly -> Target
+  target(planet: Str, shaft: Str) readonly -> Reading
   lowest_terms(ratio: Fraction) readonly -> Fraction
 }
 
 pub data WrongTarget {}
 
 // Python's division is checked by cross-multiplication. Its reading of the digits is trusted.
-pub fn target(planet: Period, shaft: Period) -> Target {
-  claim if succeeds {
-    result.ratio.top() * result.planet.top() * result.shaft.bottom()
-      == result.ratio.bottom() * result.planet.bottom() * result.shaft.top()
-  }
-
-  answer = Exact.target(planet, shaft)
-  if not answer.planet.is_positive() or not answer.shaft.is_positive() { fail WrongTarget {} }
-  if answer.ratio.compare(answer.shaft.over(answer.planet)) != 0 { fail WrongTarget {} }
-  answer
+pub fn read_target(planet: Period, shaft: Period) -> Target {
+  Reading { planet: planet_days, shaft: shaft_days, ratio } = Exact.target(planet, shaft)
+  Target.of(planet_days, shaft_days, ratio) else fail WrongTarget {}
 }

@@ -1,11 +1,13 @@
 test "decimal periods become an exact target in lowest terms" {
-  expect target("0.1", "0.3").ratio == Fraction(3, 1)
-  expect target("29.5", "1/24")
-    == Target { planet: Fraction(59, 2), shaft: Fraction(1, 24), ratio: Fraction(1, 708) }
+  expect read_target("0.1", "0.3").ratio == Fraction(3, 1)
+
+  moon = read_target("29.5", "1/24")
+  expect moon.planet == Fraction(59, 2) and moon.shaft == Fraction(1, 24)
+  expect moon.ratio == Fraction(1, 708)
 }
 
 test "no digit is lost, however long the period" {
-  expect "{target("1", "1.0000000000000000000000001").ratio}"
+  expect "{read_target("1", "1.0000000000000000000000001").ratio}"
     == "10000000000000000000000001/10000000000000000000000000"
 }
 
@@ -25,17 +27,17 @@ table Piece | text: Str {
 
 test "Python can read every period that's accepted" (pieces: List<Piece>) {
   period = Period.of(pieces.first_items(5).map(piece => piece.text).join("")) else return
-  expect target(period, period).ratio == Fraction(1, 1)
+  expect read_target(period, period).ratio == Fraction(1, 1)
 }
 
 test "a wrong division from Python is caught" {
-  Exact.target.answer_next(Target {
+  Exact.target.answer_next(Reading {
     planet: Fraction(2, 1),
     shaft: Fraction(1, 1),
     ratio: Fraction(2, 1),
   })
 
-  expect target("2", "1") fails WrongTarget {}
+  expect read_target("2", "1") fails WrongTarget {}
 }
 
 test "Python reduces a ratio" {

@@ -43,12 +43,12 @@ fn main() -> u8 {
     return complain(bad_usage, "\"{e.entry}\": {e.problem.message}")
   }
 
-  target = exact.target(options.planet, options.shaft) catch _ {
+  target = exact.read_target(options.planet, options.shaft) catch _ {
     return complain(failed_recheck, "Python's target failed its recheck, which is a bug")
   }
 
   direction: train.Direction = if options.opposite { :opposite } else { :same }
-  request = Request { target: target.ratio, direction, drawer: wheels }
+  request = Request { target, direction, drawer: wheels }
   outcome = search.search(request, options.stages)
   if outcome.trains.is_empty() {
     return complain(
@@ -61,7 +61,7 @@ fn main() -> u8 {
     Candidate { train: found, ratio: Exact.lowest_terms(found.ratio()) }
   }))
 
-  Console.print(report.report(list, target.shaft).trim_end())
+  Console.print(report.report(list).trim_end())
 
   if outcome.gave_up_at is some(stages) {
     Console.print(

@@ -1,10 +1,11 @@
 // Checks a proposed train from scratch. Nothing that the search or Python says is taken on trust.
 import ./drawer { Drawer }
 import ./fraction { Fraction }
+import ./target { Target }
 import ./train { Direction, Train, driven_product, driver_product }
 
-// What the builder asked for. `target` is the planet's turns for each turn of the shaft.
-pub data Request { target: Fraction, direction: Direction, drawer: Drawer }
+// What the builder asked for.
+pub data Request { target: Target, direction: Direction, drawer: Drawer }
 
 // A train from the search, and the ratio that Python reduced it to.
 pub data Candidate { train: Train, ratio: Fraction }
@@ -24,8 +25,8 @@ pub spec fn Request.is_met_by(self, survivor: Survivor) -> Bool {
   ratio = survivor.ratio
   @allows(survivor.train, ratio)
     and survivor.miss.top()
-      == (ratio.top() * @target.bottom() - @target.top() * ratio.bottom()).abs()
-    and survivor.miss.bottom() == ratio.bottom() * @target.bottom()
+      == (ratio.top() * @target.ratio.bottom() - @target.ratio.top() * ratio.bottom()).abs()
+    and survivor.miss.bottom() == ratio.bottom() * @target.ratio.bottom()
 }
 
 pub fn Request.recheck(self, candidate: Candidate) -> Survivor? {
@@ -36,14 +37,15 @@ pub fn Request.recheck(self, candidate: Candidate) -> Survivor? {
   claim if result is some(survivor) {
     stages = candidate.train.stages
     survivor.is_exact()
-      == (driver_product(stages) * @target.bottom() == @target.top() * driven_product(stages))
+      == (driver_product(stages) * @target.ratio.bottom()
+        == @target.ratio.top() * driven_product(stages))
   }
 
   Candidate { train, ratio } = candidate
   if train.stages.is_empty() or train.direction() != @direction { return none }
   if not @drawer.can_supply(train.wheels()) { return none }
   if ratio.compare(train.ratio()) != 0 { return none }
-  Survivor { train, ratio, miss: ratio.distance(@target) }
+  Survivor { train, ratio, miss: ratio.distance(@target.ratio) }
 }
 
 pub fn Survivor.is_exact(self) -> Bool { @miss.numerator.is_zero() }

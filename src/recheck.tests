@@ -1,7 +1,8 @@
+import ./helpers { target_of }
 import ./train { Stage }
 
 fn third(direction: Direction, own: Str) -> Request {
-  Request { target: Fraction(1, 3), direction, drawer: Drawer.parse([], [own]) }
+  Request { target: target_of(Fraction(1, 3)), direction, drawer: Drawer.parse([], [own]) }
 }
 
 fn pair(idler: drawer.Teeth?, ratio: Fraction = Fraction(1, 3)) -> Candidate {
@@ -11,7 +12,7 @@ fn pair(idler: drawer.Teeth?, ratio: Fraction = Fraction(1, 3)) -> Candidate {
 test "a sound train survives, with its miss" {
   expect third(:opposite, "20,60").recheck(pair(none))?.is_exact() == true
 
-  request = Request { ..third(:opposite, "20,60"), target: Fraction(1, 2) }
+  request = Request { ..third(:opposite, "20,60"), target: target_of(Fraction(1, 2)) }
   expect request.recheck(pair(none))?.miss == Fraction(1, 6)
 }
 
@@ -35,7 +36,7 @@ test "a product that would wrap to the target isn't a match" {
   stages.push(Stage { driver: 257, driven: 1 })
 
   request = Request {
-    target: Fraction(1, 1),
+    target: target_of(Fraction(1, 1)),
     direction: :same,
     drawer: Drawer.parse(["1-257"], []),
   }

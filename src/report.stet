@@ -1,9 +1,9 @@
 // Writes a shortlist for the builder to read.
 import unicode
 import ./drift
-import ./fraction { Fraction }
 import ./recheck { Survivor }
 import ./shortlist { Shortlist }
+import ./target { Target }
 import ./train { Direction, Train }
 
 table turning(direction: Direction) -> Str {
@@ -11,15 +11,14 @@ table turning(direction: Direction) -> Str {
   :opposite => "the opposite way round"
 }
 
-// `shaft` is the days that one turn of the shaft stands for.
-pub fn report(list: Shortlist, shaft: Fraction) -> Text {
+pub fn report(list: Shortlist) -> Text {
   target = list.request.target
-  var text = "Target: {target} turns of the planet for each turn of the shaft, "
+  var text = "Target: {target.ratio} turns of the planet for each turn of the shaft, "
   text.add("{turning(list.request.direction)}.\n")
 
   for entry in list.entries {
-    period = drift.decimal(shaft.over(entry.ratio), 12, :half_even)
-    text.add("\n{entry.train.wheel_count()} wheels: {verdict(entry, target, shaft)}\n")
+    period = drift.decimal(target.shaft.over(entry.ratio), 12, :half_even)
+    text.add("\n{entry.train.wheel_count()} wheels: {verdict(entry, target)}\n")
     text.add("  ratio {entry.ratio}, period about {period} days\n")
     for line in meshes(entry.train).lines() { text.add("  {line}\n") }
   }
@@ -28,9 +27,9 @@ pub fn report(list: Shortlist, shaft: Fraction) -> Text {
     + "\nWheels on the same arbor turn together. Drift is measured against the periods as entered.\n"
 }
 
-fn verdict(entry: Survivor, target: Fraction, shaft: Fraction) -> Text {
-  days = drift.days_per_degree(entry.miss, shaft) else return "exact, never drifts"
-  way = if entry.ratio.compare(target) > 0 { "gains" } else { "loses" }
+fn verdict(entry: Survivor, target: Target) -> Text {
+  days = drift.days_per_degree(entry.miss, target.shaft) else return "exact, never drifts"
+  way = if entry.ratio.compare(target.ratio) > 0 { "gains" } else { "loses" }
   "{way} 1° in {drift.describe(days)}"
 }
 

@@ -1,10 +1,12 @@
 import ./drawer { Drawer }
+import ./fraction { Fraction }
+import ./helpers { target_of }
 import ./recheck { Candidate, Request }
 import ./train { Stage }
 
 test "a report shows each mesh, the idler, and which way the planet drifts" {
   request = Request {
-    target: Fraction(1, 12),
+    target: target_of(Fraction(1, 12)),
     direction: :opposite,
     drawer: Drawer.parse(["8-200"], []),
   }
@@ -17,7 +19,7 @@ test "a report shows each mesh, the idler, and which way the planet drifts" {
   ].map(layout => Candidate { train: layout, ratio: layout.ratio() })
 
   // The first misses by 1/300 of a turn a day, which is 1.2°, and the second by 1/2388.
-  expect report(Shortlist(request, candidates), Fraction(1, 1)) == """
+  expect report(Shortlist(request, candidates)) == """
     Target: 1/12 turns of the planet for each turn of the shaft, the opposite way round.
 
     2 wheels: loses 1° in 0.833 days
@@ -39,4 +41,16 @@ test "a report shows each mesh, the idler, and which way the planet drifts" {
     Wheels on the same arbor turn together. Drift is measured against the periods as entered.
 
     """
+}
+
+test "the drift and the period are in days, whatever a turn of the shaft stands for" {
+  request = Request {
+    target: target_of(Fraction(1, 12), shaft: Fraction(7, 1)),
+    direction: :opposite,
+    drawer: Drawer.parse(["8-200"], []),
+  }
+
+  layout = Train { stages: [Stage { driver: 8, driven: 100 }] }
+  text = report(Shortlist(request, [Candidate { train: layout, ratio: layout.ratio() }]))
+  expect text.contains("loses 1° in 5.83 days") and text.contains("period about 87.5 days")
 }

@@ -24,7 +24,7 @@ pub fn search(request: Request, most_stages: StageCount, limit: Size = max_produ
     products = halves.products(request.drawer, stage_count, limit)
       else return Outcome { trains, gave_up_at: stage_count }
 
-    found = closest(bench, products, request.target, simpler_miss) else continue
+    found = closest(bench, products, request.target.ratio, simpler_miss) else continue
     trains.push(found.train)
     if not found.miss.is_positive() { break }
     simpler_miss = found.miss

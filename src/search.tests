@@ -1,5 +1,6 @@
 import big { Integer }
 import ./drawer { Drawer, Teeth }
+import ./helpers { target_of }
 import ./train { Direction }
 
 fn wheels_for(
@@ -8,7 +9,7 @@ fn wheels_for(
   cut: [Text],
   own: [Text],
 ) -> List<List<Teeth>> {
-  request = Request { target, direction, drawer: Drawer.parse(cut, own) }
+  request = Request { target: target_of(target), direction, drawer: Drawer.parse(cut, own) }
   search(request, 3).trains.map(found => found.wheels())
 }
 
@@ -37,7 +38,11 @@ test "a target far out of reach gets the steepest trains" {
 
 test "a length with too many halves is reported, and the shorter ones are kept" {
   drawer = Drawer.parse(["10-20"], [])
-  outcome = search(Request { target: Fraction(100, 317), direction: :same, drawer }, 4, limit: 100)
+  outcome = search(
+    Request { target: target_of(Fraction(100, 317)), direction: :same, drawer },
+    4,
+    limit: 100,
+  )
   expect outcome.trains.size == 2 and outcome.gave_up_at == 3
 }
 
@@ -110,7 +115,7 @@ fn Puzzle.request(self) -> Request {
     }
   }
 
-  Request { target: Fraction(@top, @bottom), direction: @direction, drawer }
+  Request { target: target_of(Fraction(@top, @bottom)), direction: @direction, drawer }
 }
 
 test "the search agrees with trying every layout" (puzzle: Puzzle) {

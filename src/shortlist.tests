@@ -1,11 +1,12 @@
 import ./drawer { Drawer, Teeth }
 import ./fraction { Fraction }
+import ./helpers { target_of }
 import ./train { Stage, Train }
 
 // Trains for a ratio of 1/3, with an idler wherever one is needed.
 fn ranked(trains: [List<(Teeth, Teeth)>]) -> Shortlist {
   request = Request {
-    target: Fraction(1, 3),
+    target: target_of(Fraction(1, 3)),
     direction: :opposite,
     drawer: Drawer.parse(["10-99"], []),
   }
