@@ -1,12 +1,49 @@
 // How long a model planet keeps its place.
-import big { Integer }
 import ./fraction { Fraction }
+import ./numeral { Numeral }
+import ./rational { Rational, whole }
+import ./target { Target }
+
+part proofs/drift
+
+pub type Unit = day | year
+pub data Span { amount: Numeral, unit: Unit }
 
 const days_in_year = Fraction(1461, 4)
 
+pub spec fn Span.days(self) -> Rational {
+  match @unit {
+    :day => @amount.value()
+    :year => @amount.value().times(Rational { top: 36_525, bottom: 100 })
+  }
+}
+
+// How many degrees apart the model and the real planet are after this many days, if the model makes
+// `ratio` turns for each turn of the shaft.
+pub spec fn degrees_off(target: Target, ratio: Rational, days: Rational) -> Rational {
+  model_turns = days.over(target.shaft.value()).times(ratio)
+  sky_turns = days.over(target.planet.value())
+  model_turns.distance(sky_turns).times(whole(360))
+}
+
+// Returns none if the planet never drifts.
+pub fn time_per_degree(target: Target, ratio: Fraction) -> Span? {
+  claim (result is none) == ratio.value().equals(target.ratio.value())
+
+  // By then the planet is at most a degree out, and more than 0.99 of one.
+  claim if result is some(span) {
+    degrees_off(target, ratio.value(), span.days()).is_just_under(whole(1))
+  }
+
+  days = try days_per_degree(ratio.distance(target.ratio), target.shaft)
+  span = Span.at_most(days)
+  proof drift_grows_evenly(target, ratio.value(), days.value(), span.days())
+  span
+}
+
 // `miss` is the turns that the planet gains or loses in one turn of the shaft, which takes `shaft`
 // days. Returns none if it never drifts.
-pub fn days_per_degree(miss: Fraction, shaft: Fraction) -> Fraction? {
+fn days_per_degree(miss: Fraction, shaft: Fraction) -> Fraction? {
   require miss.numerator.sign() >= 0
   claim (result is none) == (miss.top() == 0)
 
@@ -19,29 +56,22 @@ pub fn days_per_degree(miss: Fraction, shaft: Fraction) -> Fraction? {
 }
 
 // Rounds down, so that a train is never made to look better than it is.
-pub fn describe(days: Fraction) -> Text {
-  if days.compare(days_in_year) < 0 { return with_unit(days, "day") }
-  with_unit(days.over(days_in_year), "year")
+fn Span.at_most(days: Fraction) -> Span {
+  require days.is_positive()
+  claim result.days().is_just_under(days.value())
+
+  if days.compare(days_in_year) < 0 { return Span { amount: three_digits(days), unit: :day } }
+  Span { amount: three_digits(days.over(days_in_year)), unit: :year }
 }
 
-fn with_unit(amount: Fraction, unit: Str) -> Text {
-  number = decimal(amount, 3, :floor)
-  if number == "1" { "1 {unit}" } else { "{number} {unit}s" }
+fn three_digits(amount: Fraction) -> Numeral {
+  require amount.is_positive()
+  claim result.value().is_just_under(amount.value())
+
+  Numeral.round(amount, 3, :floor)
 }
 
-// Writes a positive number with its whole part in full, and enough places to make `digits`
-// significant digits.
-pub fn decimal(value: Fraction, digits: Size, rounding: Round) -> Text {
-  require value.is_positive() and digits > 0
-
-  enough = Integer.from_int(10).pow(digits - 1)
-  var scaled = value, places = 0
-  while scaled.floor().compare(enough) < 0 {
-    scaled = scaled.times(10)
-    places += 1
-  }
-
-  text = "{scaled.round(rounding)}".pad_start(places + 1, '0')
-  point = text.size - places
-  "{text[..point].with_commas()}.{text[point..]}".without_trailing_zeros().trim_suffix(".")
+pub fn Span.text(self) -> Text {
+  number = @amount.text()
+  if number == "1" { "1 {@unit.name}" } else { "{number} {@unit.name}s" }
 }

@@ -6,6 +6,8 @@ test "a planet that gains a turn in 360 turns of the shaft gains a degree in one
   expect days_per_degree(Fraction(0, 5), Fraction(7, 1)) is none
 }
 
+fn describe(days: Fraction) -> Text { Span.at_most(days).text() }
+
 test "times are in days or years, and are rounded down" {
   expect describe(Fraction(1, 30_000)) == "0.0000333 days"
   expect describe(Fraction(1, 1)) == "1 day"
@@ -17,15 +19,10 @@ test "times are in days or years, and are rounded down" {
   expect describe(Fraction(365_250_000, 1)) == "1,000,000 years"
 }
 
-test "rounding to the nearest can carry into the whole part" {
-  expect decimal(Fraction(9996, 1000), 3, :half_even) == "10"
-  expect decimal(Fraction(2, 3), 12, :half_even) == "0.666666666667"
-}
-
 type Term = Int where 1 <= it <= 1_000_000
 
 test "a time is never overstated, and is within 1%" (top: Term, bottom: Term) {
-  shown = exact.read_target("1", decimal(Fraction(top, bottom), 3, :floor).replace(",", "")).ratio
+  shown = exact.read_target("1", three_digits(Fraction(top, bottom)).text().replace(",", "")).ratio
   expect shown.compare(Fraction(top, bottom)) <= 0
   expect shown.compare(Fraction(99 * top, 100 * bottom)) > 0
 }

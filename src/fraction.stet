@@ -1,5 +1,6 @@
 // Exact fractions. Their parts are integers of any size, so nothing here overflows or rounds.
 import big { Integer }
+import ./rational { Rational }
 
 // It needn't be in lowest terms, so compare two of them with `compare`, and not with `==`.
 pub data Fraction { numerator: Integer, denominator: Integer } where denominator.sign() > 0
@@ -18,18 +19,7 @@ pub fn Fraction.new(numerator: Int, denominator: Int) -> Fraction {
 pub spec fn Fraction.top(self) -> Int { @numerator.value() }
 pub spec fn Fraction.bottom(self) -> Int { @denominator.value() }
 
-// A fraction that only claims use. Its comparisons need each `bottom` to be positive.
-pub spec data Rational { top: Int, bottom: Int }
-
 pub spec fn Fraction.value(self) -> Rational { Rational { top: @top(), bottom: @bottom() } }
-
-pub spec fn Rational.is_below(self, other: Rational) -> Bool {
-  @top * other.bottom < other.top * @bottom
-}
-
-pub spec fn Rational.is_at_most(self, other: Rational) -> Bool {
-  @top * other.bottom <= other.top * @bottom
-}
 
 pub fn Fraction.is_positive(self) -> Bool { @numerator.sign() > 0 }
 

@@ -1,6 +1,7 @@
 // Writes a shortlist for the builder to read.
 import unicode
 import ./drift
+import ./numeral { Numeral }
 import ./recheck { Survivor }
 import ./shortlist { Shortlist }
 import ./target { Target }
@@ -17,7 +18,7 @@ pub fn report(list: Shortlist) -> Text {
   text.add("{turning(list.request.direction)}.\n")
 
   for entry in list.entries {
-    period = drift.decimal(target.shaft.over(entry.ratio), 12, :half_even)
+    period = Numeral.round(target.shaft.over(entry.ratio), 12, :half_even).text()
     text.add("\n{entry.train.wheel_count()} wheels: {verdict(entry, target)}\n")
     text.add("  ratio {entry.ratio}, period about {period} days\n")
     for line in meshes(entry.train).lines() { text.add("  {line}\n") }
@@ -28,9 +29,9 @@ pub fn report(list: Shortlist) -> Text {
 }
 
 fn verdict(entry: Survivor, target: Target) -> Text {
-  days = drift.days_per_degree(entry.miss, target.shaft) else return "exact, never drifts"
+  span = drift.time_per_degree(target, entry.ratio) else return "exact, never drifts"
   way = if entry.ratio.compare(target.ratio) > 0 { "gains" } else { "loses" }
-  "{way} 1° in {drift.describe(days)}"
+  "{way} 1° in {span.text()}"
 }
 
 // One line for each pair of wheels that touch, from the shaft to the planet.
