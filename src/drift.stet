@@ -72,6 +72,8 @@ fn three_digits(amount: Fraction) -> Numeral {
 }
 
 pub fn Span.text(self) -> Text {
+  claim result == "{@amount.text()} {@unit.name}" or result == "{@amount.text()} {@unit.name}s"
+
   number = @amount.text()
   if number == "1" { "1 {@unit.name}" } else { "{number} {@unit.name}s" }
 }

@@ -45,6 +45,11 @@ pub proof fn order_is_transitive(a: Rational, b: Rational, c: Rational) {
   claim if a.is_below(b) or b.is_below(c) { a.is_below(c) }
 }
 
+pub proof fn equals_keep_order(a: Rational, b: Rational, other: Rational) {
+  require a.bottom > 0, b.bottom > 0, other.bottom > 0, a.equals(b)
+  claim a.is_below(other) == b.is_below(other) and other.is_below(a) == other.is_below(b)
+}
+
 pub proof fn equals_keep_distance(a: Rational, b: Rational, other: Rational) {
   require a.bottom > 0, b.bottom > 0, other.bottom > 0, a.equals(b)
   claim a.distance(other).equals(b.distance(other))

@@ -1,10 +1,10 @@
 // Writes a shortlist for the builder to read.
 import unicode
-import ./drift
+import ./drift { Span }
 import ./numeral { Numeral }
-import ./recheck { Survivor }
+import ./rational { whole }
+import ./recheck { Request, Survivor }
 import ./shortlist { Shortlist }
-import ./target { Target }
 import ./train { Direction, Train }
 
 table turning(direction: Direction) -> Str {
@@ -12,25 +12,54 @@ table turning(direction: Direction) -> Str {
   :opposite => "the opposite way round"
 }
 
+const footnote =
+  "\nWheels on the same arbor turn together. Drift is measured against the periods as entered.\n"
+
 pub fn report(list: Shortlist) -> Text {
-  target = list.request.target
-  var text = "Target: {target.ratio} turns of the planet for each turn of the shaft, "
-  text.add("{turning(list.request.direction)}.\n")
+  // Every train is shown once and in order, and no other is.
+  claim result
+    == heading(list.request)
+      + list.entries.flat_map(entry => paragraph(list.request, entry).bytes)
+      + footnote
 
-  for entry in list.entries {
-    period = Numeral.round(target.shaft.over(entry.ratio), 12, :half_even).text()
-    text.add("\n{entry.train.wheel_count()} wheels: {verdict(entry, target)}\n")
-    text.add("  ratio {entry.ratio}, period about {period} days\n")
-    for line in meshes(entry.train).lines() { text.add("  {line}\n") }
-  }
-
-  text
-    + "\nWheels on the same arbor turn together. Drift is measured against the periods as entered.\n"
+  var text = heading(list.request)
+  for entry in list.entries { text.add(paragraph(list.request, entry)) }
+  text + footnote
 }
 
-fn verdict(entry: Survivor, target: Target) -> Text {
-  span = drift.time_per_degree(target, entry.ratio) else return "exact, never drifts"
-  way = if entry.ratio.compare(target.ratio) > 0 { "gains" } else { "loses" }
+fn heading(request: Request) -> Text {
+  "Target: {request.target.ratio} turns of the planet for each turn of the shaft, {turning(request.direction)}.\n"
+}
+
+fn paragraph(request: Request, entry: Survivor) -> Text {
+  proved require request.is_met_by(entry)
+  claim result.starts_with(
+    "\n{entry.train.wheel_count()} wheels: {verdict(request, entry)}\n  ratio {entry.ratio},"
+  )
+
+  period = Numeral.round(request.target.shaft.over(entry.ratio), 12, :half_even).text()
+  var text = "\n{entry.train.wheel_count()} wheels: {verdict(request, entry)}\n"
+  text.add("  ratio {entry.ratio}, period about {period} days\n")
+  for line in meshes(entry.train).lines() { text.add("  {line}\n") }
+  text
+}
+
+fn verdict(request: Request, entry: Survivor) -> Text {
+  proved require request.is_met_by(entry)
+  spec ratio = entry.train.true_ratio()
+  spec wanted = request.target.ratio.value()
+  claim (result == "exact, never drifts") == ratio.equals(wanted)
+
+  // With those wheels, the planet keeps its place for as long as the builder is told.
+  claim ratio.equals(wanted) or any span: Span {
+    result == "{if wanted.is_below(ratio) { "gains" } else { "loses" }} 1° in {span.text()}"
+      and drift.degrees_off(request.target, ratio, span.days()).is_just_under(whole(1))
+  }
+
+  proof rational.equals_keep_order(entry.ratio.value(), ratio, wanted)
+  span = drift.time_per_degree(request.target, entry.ratio) else return "exact, never drifts"
+  proof drift.equal_ratios_drift_alike(request.target, entry.ratio.value(), ratio, span.days())
+  way = if entry.ratio.compare(request.target.ratio) > 0 { "gains" } else { "loses" }
   "{way} 1° in {span.text()}"
 }
 

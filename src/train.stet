@@ -2,6 +2,7 @@
 import big { Integer }
 import ./drawer { Teeth }
 import ./fraction { Fraction }
+import ./rational { Rational }
 
 // How the planet turns, compared with the shaft.
 pub type Direction = same | opposite
@@ -73,6 +74,10 @@ pub fn Train.ratio(self) -> Fraction {
   }
 
   Fraction { numerator: drivers, denominator: driven }
+}
+
+pub spec fn Train.true_ratio(self) -> Rational {
+  Rational { top: driver_product(@stages), bottom: driven_product(@stages) }
 }
 
 // A claim's arithmetic has no limit, so these are the true products.

@@ -43,3 +43,22 @@ proof fn degrees_follow_from_miss(target: Target, ratio: Rational, days: Rationa
     model_turns.distance(days.over(target.planet.value())),
   )
 }
+
+pub proof fn equal_ratios_drift_alike(target: Target, a: Rational, b: Rational, days: Rational) {
+  require a.bottom > 0, b.bottom > 0, a.equals(b), days.bottom > 0
+  require degrees_off(target, a, days).is_just_under(whole(1))
+  claim degrees_off(target, b, days).is_just_under(whole(1))
+
+  shaft_turns = days.over(target.shaft.value())
+  rational.equals_keep_distance(
+    shaft_turns.times(a),
+    shaft_turns.times(b),
+    days.over(target.planet.value()),
+  )
+  rational.equals_keep_just_under(
+    degrees_off(target, a, days),
+    whole(1),
+    degrees_off(target, b, days),
+    whole(1),
+  )
+}
