@@ -1,5 +1,7 @@
 // The wheels that the builder can cut or already owns, and how they're written on the command line.
 
+part proofs/drawer
+
 // Six wheels of this size multiply to 10^18, so a half train's product fits in an Int.
 pub const max_teeth = 1000
 pub type Teeth = Int where 1 <= it <= max_teeth
@@ -36,12 +38,32 @@ pub fn Drawer.has_at_least(self, count: Int) -> Bool {
 
 // Returns each size that can be had, smallest first.
 pub fn Drawer.sizes(self) -> List<Teeth> {
+  claim @has_sizes(result)
+
   var sizes = List<Teeth>()
-  for teeth in 1..=max_teeth {
+  for teeth in 1..max_teeth + 1 {
+    invariant is_rising(sizes) and every size in sizes { size < teeth }
+    invariant every size: Teeth {
+      if size < teeth and @can_supply_count(size, 1) { sizes.has(size) }
+    }
+
     if @can_supply_count(teeth, 1) { sizes.push(teeth) }
   }
 
   sizes
+}
+
+// Whether every size that can be had is among these, and they rise.
+pub spec fn Drawer.has_sizes(self, sizes: [Teeth]) -> Bool {
+  is_rising(sizes) and every teeth: Teeth {
+    if @can_supply_count(teeth, 1) { sizes.has(teeth) }
+  }
+}
+
+pub spec fn is_rising(wheels: [Teeth]) -> Bool {
+  every j in 0..wheels.size {
+    every i in 0..j { wheels[i] <= wheels[j] }
+  }
 }
 
 pub table Problem | message: Str {

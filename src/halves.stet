@@ -1,48 +1,181 @@
 // Half trains. A train's ratio is the product of its drivers over the product of its driven wheels,
 // so each of those two sets is a half. Many halves have the same product, so the search keeps only
 // the products, and factors the few that it wants back into wheels.
-import ./drawer { Drawer, Teeth }
+import ./drawer { Drawer, Teeth, max_teeth }
+
+part proofs/halves
 
 // A half has one wheel for each stage. With more than six, its product might not fit in an Int.
 pub const max_stages = 6
 pub type StageCount = Int where 1 <= it <= max_stages
 
+pub spec fn product_of(wheels: [Teeth]) -> Int {
+  claim 1 <= result <= max_teeth.power(wheels.size)
+
+  last = wheels.last() else return 1
+  product_of(wheels[..wheels.size - 1]) * last
+}
+
+// Whether they rise with no repeats, and each is in the range that `count` wheels could give.
+pub spec fn are_products(products: [Int], count: Int) -> Bool {
+  opaque
+  (every product in products { 1 <= product <= max_teeth.power(count) })
+    and every j in 0..products.size {
+      every i in 0..j { products[i] < products[j] }
+    }
+}
+
+pub spec fn has_every_half(products: [Int], drawer: Drawer, count: Int) -> Bool {
+  opaque
+  every half: List<Teeth> {
+    if half.size == count and drawer.covers(half) { products.has(product_of(half)) }
+  }
+}
+
 // Returns each product of `count` wheels that the drawer can supply together, once and in rising
 // order, or none if there are more than `limit`.
 pub fn products(drawer: Drawer, count: StageCount, limit: Size) -> List<Int>? {
+  claim if result is some(found) {
+    are_products(found, count) and has_every_half(found, drawer, count)
+  }
+
+  claim if result is none { limit < max_teeth.power(count) }
+
   // by_count[n] has the products of n of the wheels that have been added so far.
   var by_count = List.filled(count + 1, List<Int>())
   by_count[0].push(1)
+  proof nothing_is_added_yet(by_count, drawer)
 
-  for teeth in drawer.sizes() {
-    if drawer.can_supply_count(teeth, count) {
-      // Going up builds on products that already have this wheel, so it's used again and again.
-      for n in 0..count {
-        by_count[n + 1] = with_multiples(by_count[n + 1], by_count[n], teeth)
-      }
-    } else {
-      // Going down doesn't, so each pass adds one wheel.
-      for used in 1..count {
-        if not drawer.can_supply_count(teeth, used) { break }
-        for n in reverse 0..count {
-          by_count[n + 1] = with_multiples(by_count[n + 1], by_count[n], teeth)
-        }
-      }
-    }
+  sizes = drawer.sizes()
+  for at, teeth in sizes {
+    invariant by_count.size == count + 1 and by_count[0] == [1] and is_orderly(by_count)
+    invariant has_added(by_count, drawer, sizes[..at], 1, 0)
 
+    add_size(edit by_count, drawer, teeth, proof_only(sizes[..at]))
+    prove sizes[..at + 1] == sizes[..at] + [teeth]
+    proof products_are_few(by_count[count], count)
     if by_count[count].size > limit { return none }
   }
 
+  proof every_size_is_done(by_count[count], count, drawer, sizes)
   by_count.pop()
 }
 
-// Merges `known` with each of `shorter` times `teeth`. All three lists rise, with no repeats.
-fn with_multiples(known: [Int], shorter: [Int], teeth: Teeth) -> List<Int> {
+// Adds as many wheels of one size as the drawer has, to the sizes that are `done`.
+fn add_size(
+  edit by_count: [List<Int>],
+  drawer: Drawer,
+  teeth: Teeth,
+  done: ProofOnly<List<Teeth>>,
+) {
+  proved require 2 <= by_count.size <= max_stages + 1, by_count[0] == [1], is_orderly(by_count)
+  proved require has_added(by_count, drawer, done, 1, 0)
+  claim by_count[0] == [1] and is_orderly(by_count)
+  claim has_added(by_count, drawer, done + [teeth], 1, 0)
+
+  proof size_is_begun(by_count, drawer, done, teeth)
+  count = by_count.size - 1
+  if drawer.can_supply_count(teeth, count) {
+    add_plenty(edit by_count, teeth)
+    proof plenty_are_added(by_count, old by_count, drawer, done, teeth, count)
+    prove every n, products in by_count {
+      Progress { drawer, done: done + [teeth], teeth: 1, used: 0 }.is_listed(products, n)
+    } by {
+      size_is_done(products, n, Progress { drawer, done, teeth, used: n })
+    }
+
+    return
+  }
+
+  var used = 0
+  while drawer.can_supply_count(teeth, used + 1) {
+    invariant 0 <= used < count and by_count[0] == [1] and is_orderly(by_count)
+    invariant has_added(by_count, drawer, done, teeth, used)
+
+    spec before = by_count
+    add_one(edit by_count, teeth)
+    proof one_is_added(by_count, before, drawer, done, teeth, used)
+    used += 1
+  }
+
+  prove every n, products in by_count {
+    Progress { drawer, done: done + [teeth], teeth: 1, used: 0 }.is_listed(products, n)
+  } by {
+    size_is_done(products, n, Progress { drawer, done, teeth, used })
+  }
+}
+
+// Going up builds on products that already have this wheel, so it's used again and again.
+fn add_plenty(edit by_count: [List<Int>], teeth: Teeth) {
+  proved require 1 <= by_count.size <= max_stages + 1, is_orderly(by_count)
+  claim by_count[0] == (old by_count)[0] and is_orderly(by_count)
+  claim every n in 1..by_count.size {
+    merges(by_count[n], (old by_count)[n], by_count[n - 1], teeth)
+  }
+
+  for n in 1..by_count.size {
+    invariant by_count[0] == (old by_count)[0] and is_orderly(by_count)
+    invariant every left in n..by_count.size { by_count[left] == (old by_count)[left] }
+    invariant every k in 1..n {
+      merges(by_count[k], (old by_count)[k], by_count[k - 1], teeth)
+    }
+
+    by_count[n] = with_multiples(by_count[n], by_count[n - 1], teeth, proof_only(n))
+  }
+}
+
+// Going down doesn't, so this adds just one wheel.
+fn add_one(edit by_count: [List<Int>], teeth: Teeth) {
+  proved require 1 <= by_count.size <= max_stages + 1, is_orderly(by_count)
+  claim by_count[0] == (old by_count)[0] and is_orderly(by_count)
+  claim every n in 1..by_count.size {
+    merges(by_count[n], (old by_count)[n], (old by_count)[n - 1], teeth)
+  }
+
+  for n in reverse 1..by_count.size {
+    invariant is_orderly(by_count)
+    invariant every left in 0..n { by_count[left] == (old by_count)[left] }
+    invariant every k in n..by_count.size {
+      merges(by_count[k], (old by_count)[k], (old by_count)[k - 1], teeth)
+    }
+
+    by_count[n] = with_multiples(by_count[n], by_count[n - 1], teeth, proof_only(n))
+  }
+}
+
+// Merges `known`, the products of `count` wheels, with each of `shorter` times `teeth`.
+fn with_multiples(known: [Int], shorter: [Int], teeth: Teeth, count: ProofOnly<Int>) -> List<Int> {
+  proved require 1 <= count <= max_stages,
+    are_products(known, count),
+    are_products(shorter, count - 1)
+  claim are_products(result, count) and merges(result, known, shorter, teeth)
+
   var merged = List<Int>(), next = 0
   merged.reserve(known.size + shorter.size)
-  for factor in shorter {
+  for at, factor in shorter {
+    invariant 0 <= next <= known.size and are_products(merged, count)
+    invariant every i in 0..next { merged.has(known[i]) }
+    invariant every i in 0..at {
+      merged.has(shorter[i] * teeth) or known.has(shorter[i] * teeth)
+    }
+
+    invariant every have in merged {
+      (next == known.size or have < known[next])
+        and (at == shorter.size or have < shorter[at] * teeth)
+    }
+
     product = factor * teeth
     while next < known.size and known[next] < product {
+      invariant 0 <= next <= known.size and are_products(merged, count)
+      invariant every i in 0..next { merged.has(known[i]) }
+      invariant every i in 0..at {
+        merged.has(shorter[i] * teeth) or known.has(shorter[i] * teeth)
+      }
+
+      invariant every have in merged {
+        (next == known.size or have < known[next]) and have < product
+      }
+
       merged.push(known[next])
       next += 1
     }

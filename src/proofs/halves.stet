@@ -1,0 +1,204 @@
+part of halves
+
+// ## Listing the products
+
+// Whether the half is made of the sizes that are `done`, and up to `used` wheels of one more.
+spec fn is_within(half: [Teeth], done: [Teeth], teeth: Teeth, used: Int) -> Bool {
+  every wheel in half {
+    done.has(wheel) or (wheel == teeth and half.count(other => other == teeth) <= used)
+  }
+}
+
+// How far `products` has got: it has added the sizes that are `done`, and `used` of `teeth`.
+spec data Progress { drawer: Drawer, done: List<Teeth>, teeth: Teeth, used: Int }
+
+spec fn Progress.is_listed(self, products: [Int], count: Int) -> Bool {
+  opaque
+  every half: List<Teeth> {
+    if half.size == count and @drawer.covers(half) and is_within(half, @done, @teeth, @used) {
+      products.has(product_of(half))
+    }
+  }
+}
+
+spec fn has_added(
+  by_count: [List<Int>],
+  drawer: Drawer,
+  done: [Teeth],
+  teeth: Teeth,
+  used: Int,
+) -> Bool {
+  every n, products in by_count {
+    Progress { drawer, done, teeth, used }.is_listed(products, n)
+  }
+}
+
+spec fn is_orderly(by_count: [List<Int>]) -> Bool {
+  every n, products in by_count { are_products(products, n) }
+}
+
+spec fn merges(merged: [Int], known: [Int], shorter: [Int], teeth: Teeth) -> Bool {
+  opaque
+  (every product in known { merged.has(product) })
+    and every factor in shorter { merged.has(factor * teeth) }
+}
+
+pub proof fn product_without(wheels: [Teeth], at: Int) {
+  require 0 <= at < wheels.size
+  claim product_of(wheels) == product_of(wheels.without(at)) * wheels[at]
+
+  last = wheels.size - 1
+  if at < last {
+    product_without(wheels[..last], at)
+    prove wheels.without(at)[..last - 1] == wheels[..last].without(at)
+  } else {
+    prove wheels.without(at) == wheels[..last]
+  }
+}
+
+// A half that has the new size is a shorter half, and one wheel of that size.
+proof fn merging_adds_a_wheel(
+  merged: [Int],
+  known: [Int],
+  shorter: [Int],
+  count: Int,
+  before: Progress,
+  used: Int,
+) {
+  require merges(merged, known, shorter, before.teeth), before.is_listed(known, count)
+  require Progress { ..before, used }.is_listed(shorter, count - 1), before.used >= 0
+  claim Progress { ..before, used: used + 1 }.is_listed(merged, count)
+
+  teeth = before.teeth
+  prove every half: List<Teeth> {
+    if half.size == count
+        and before.drawer.covers(half)
+        and is_within(half, before.done, teeth, used + 1) {
+      merged.has(product_of(half))
+    }
+  } by {
+    if half.find(teeth) is some(at) {
+      rest = half.without(at)
+      product_without(half, at)
+      before.drawer.covers_without(half, at)
+      prove rest.count(other => other == teeth) == half.count(other => other == teeth) - 1
+      prove is_within(rest, before.done, teeth, used)
+      prove shorter.has(product_of(rest))
+    } else {
+      prove is_within(half, before.done, teeth, before.used)
+      prove known.has(product_of(half))
+    }
+  }
+}
+
+proof fn empty_half_is_listed(products: [Int], progress: Progress) {
+  require products == [1]
+  claim progress.is_listed(products, 0)
+}
+
+proof fn nothing_is_added_yet(by_count: [List<Int>], drawer: Drawer) {
+  require by_count.size > 0, by_count[0] == [1]
+  claim has_added(by_count, drawer, [], 1, 0)
+}
+
+// It makes no difference which size is next, until one of them is used.
+proof fn size_is_begun(by_count: [List<Int>], drawer: Drawer, done: [Teeth], teeth: Teeth) {
+  require has_added(by_count, drawer, done, 1, 0)
+  claim has_added(by_count, drawer, done, teeth, 0)
+
+  prove every half: List<Teeth> {
+    if is_within(half, done, teeth, 0) { is_within(half, done, 1, 0) }
+  }
+}
+
+proof fn one_is_added(
+  after: [List<Int>],
+  before: [List<Int>],
+  drawer: Drawer,
+  done: [Teeth],
+  teeth: Teeth,
+  used: Int,
+) {
+  require after.size == before.size, after.size > 0, after[0] == [1], used >= 0
+  require every n in 1..after.size { merges(after[n], before[n], before[n - 1], teeth) }
+  require has_added(before, drawer, done, teeth, used)
+  claim has_added(after, drawer, done, teeth, used + 1)
+
+  empty_half_is_listed(after[0], Progress { drawer, done, teeth, used: used + 1 })
+  prove every n in 1..after.size {
+    Progress { drawer, done, teeth, used: used + 1 }.is_listed(after[n], n)
+  } by {
+    merging_adds_a_wheel(
+      after[n],
+      before[n],
+      before[n - 1],
+      n,
+      Progress { drawer, done, teeth, used },
+      used,
+    )
+  }
+}
+
+proof fn plenty_are_added(
+  after: [List<Int>],
+  before: [List<Int>],
+  drawer: Drawer,
+  done: [Teeth],
+  teeth: Teeth,
+  count: Int,
+) {
+  require after.size == before.size, 0 <= count < after.size, after[0] == [1]
+  require every n in 1..after.size { merges(after[n], before[n], after[n - 1], teeth) }
+  require has_added(before, drawer, done, teeth, 0)
+  claim every n in 0..=count {
+    Progress { drawer, done, teeth, used: n }.is_listed(after[n], n)
+  }
+
+  progress = Progress { drawer, done, teeth, used: 0 }
+  if count == 0 {
+    empty_half_is_listed(after[0], progress)
+  } else {
+    plenty_are_added(after, before, drawer, done, teeth, count - 1)
+    merging_adds_a_wheel(after[count], before[count], after[count - 1], count, progress, count - 1)
+  }
+}
+
+// No half has more wheels of a size than it has in all, or than the drawer has.
+proof fn size_is_done(products: [Int], count: Int, progress: Progress) {
+  require progress.is_listed(products, count)
+  require 0 <= progress.used <= max_stages
+  require progress.used >= count
+    or not progress.drawer.can_supply_count(progress.teeth, progress.used + 1)
+  claim Progress {
+    drawer: progress.drawer,
+    done: progress.done + [progress.teeth],
+    teeth: 1,
+    used: 0,
+  }.is_listed(products, count)
+
+  prove every half: List<Teeth> {
+    if half.size == count
+        and progress.drawer.covers(half)
+        and is_within(half, progress.done + [progress.teeth], 1, 0) {
+      is_within(half, progress.done, progress.teeth, progress.used)
+    }
+  }
+}
+
+proof fn every_size_is_done(products: [Int], count: Int, drawer: Drawer, sizes: [Teeth]) {
+  require Progress { drawer, done: sizes, teeth: 1, used: 0 }.is_listed(products, count),
+    drawer.has_sizes(sizes)
+  claim has_every_half(products, drawer, count)
+
+  prove every half: List<Teeth> {
+    if drawer.covers(half) { is_within(half, sizes, 1, 0) }
+  }
+}
+
+proof fn products_are_few(products: [Int], count: Int) {
+  require are_products(products, count)
+  claim products.size <= max_teeth.power(count)
+
+  prove every at, product in products { product > at }
+  prove if products.size > 0 { products[products.size - 1] >= products.size }
+}
