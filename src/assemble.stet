@@ -5,6 +5,7 @@ import ./train { Direction, Stage, Train }
 
 // What every train of one length is made from. `sizes` is the drawer's, worked out once.
 pub type Bench { drawer: Drawer, sizes: List<Teeth>, stage_count: StageCount, has_idler: Bool }
+  claim @drawer.has_sizes(@sizes)
 
 // Returns none if the drawer has too few wheels for any such train.
 pub fn Bench.of(drawer: Drawer, stage_count: StageCount, direction: Direction) -> Bench? {

@@ -1,7 +1,7 @@
 // Half trains. A train's ratio is the product of its drivers over the product of its driven wheels,
 // so each of those two sets is a half. Many halves have the same product, so the search keeps only
 // the products, and factors the few that it wants back into wheels.
-import ./drawer { Drawer, Teeth, max_teeth }
+import ./drawer { Drawer, Teeth, is_rising, max_teeth }
 
 part proofs/halves
 
@@ -187,22 +187,71 @@ fn with_multiples(known: [Int], shorter: [Int], teeth: Teeth, count: ProofOnly<I
   merged
 }
 
+pub spec fn is_factoring(half: [Teeth], product: Int, count: Int, sizes: [Teeth]) -> Bool {
+  half.size == count
+    and product_of(half) == product
+    and is_rising(half)
+    and every wheel in half { sizes.has(wheel) }
+}
+
+pub spec fn has_every_factoring(
+  ways: [List<Teeth>],
+  product: Int,
+  count: Int,
+  sizes: [Teeth],
+) -> Bool {
+  opaque
+  every half: List<Teeth> {
+    if is_factoring(half, product, count, sizes) { ways.has(half) }
+  }
+}
+
 // Returns each way to write `product` with `count` of the rising `sizes`, which may repeat. The
 // wheels of each way are in rising order.
 pub fn factorings(product: Int, count: StageCount, sizes: [Teeth]) -> List<List<Teeth>> {
+  proved require is_rising(sizes)
+  claim every way in result { way.size == count and product_of(way) == product }
+  claim has_every_factoring(result, product, count, sizes)
+
   var ways = List<List<Teeth>>()
   if count == 1 {
     at = sizes.partition_point(teeth => teeth < product)
     if sizes.get(at) is some(teeth) and teeth == product { ways.push([teeth]) }
+    prove every half: List<Teeth> {
+      if is_factoring(half, product, 1, sizes) { ways.has(half) }
+    } by {
+      prove half[0] == product and half == [half[0]]
+    }
+
     return ways
   }
 
   for at, smallest in sizes {
-    if Int(smallest).pow(count) > product { break }
-    if product % smallest != 0 { continue }
-    for rest in factorings(product / smallest, count - 1, sizes[at..]) {
+    invariant every way in ways { way.size == count and product_of(way) == product }
+    invariant has_factorings(ways, product, count, sizes, at)
+
+    if Int(smallest).pow(count) > product {
+      proof later_sizes_are_too_large(ways, product, count, sizes, at)
+      break
+    }
+
+    if product % smallest != 0 {
+      proof size_is_tried(ways, ways, [], product, count, sizes, at)
+      continue
+    }
+
+    spec earlier = ways
+    rests = factorings(product / smallest, count - 1, sizes[at..])
+    for index, rest in rests {
+      invariant every way in ways { way.size == count and product_of(way) == product }
+      invariant every way in earlier { ways.has(way) }
+      invariant every done in rests[..index] { ways.has([smallest] + done) }
+
+      proof one_wheel_more(smallest, rest)
       ways.push([smallest] + rest)
     }
+
+    proof size_is_tried(ways, earlier, rests, product, count, sizes, at)
   }
 
   ways

@@ -202,3 +202,100 @@ proof fn products_are_few(products: [Int], count: Int) {
   prove every at, product in products { product > at }
   prove if products.size > 0 { products[products.size - 1] >= products.size }
 }
+
+// ## Factoring
+
+// Whether each factoring that starts with one of the first `tried` sizes is among the ways.
+spec fn has_factorings(
+  ways: [List<Teeth>],
+  product: Int,
+  count: Int,
+  sizes: [Teeth],
+  tried: Int,
+) -> Bool {
+  opaque
+  every half: List<Teeth> {
+    if is_factoring(half, product, count, sizes) and half.size > 0 and sizes[..tried].has(half[0]) {
+      ways.has(half)
+    }
+  }
+}
+
+proof fn one_wheel_more(smallest: Teeth, rest: [Teeth]) {
+  claim product_of([smallest] + rest) == smallest * product_of(rest)
+
+  product_without([smallest] + rest, 0)
+  prove ([smallest] + rest).without(0) == rest
+}
+
+proof fn product_is_at_least(wheels: [Teeth], smallest: Teeth) {
+  require every wheel in wheels { smallest <= wheel }
+  claim Int(smallest).power(wheels.size) <= product_of(wheels)
+
+  if wheels.last() is some(last) {
+    product_is_at_least(wheels[..wheels.size - 1], smallest)
+    product_grows(
+      Int(smallest).power(wheels.size - 1),
+      smallest,
+      product_of(wheels[..wheels.size - 1]),
+      last,
+    )
+  }
+}
+
+proof fn factoring_splits(half: [Teeth], product: Int, count: Int, sizes: [Teeth], at: Int) {
+  require is_factoring(half, product, count, sizes), is_rising(sizes), count > 0
+  require 0 <= at < sizes.size, half[0] == sizes[at]
+  claim product % sizes[at] == 0
+    and is_factoring(half[1..], product / sizes[at], count - 1, sizes[at..])
+
+  one_wheel_more(half[0], half[1..])
+  prove [half[0]] + half[1..] == half
+  prove every wheel in half[1..] { sizes[at..].has(wheel) } by {
+    prove sizes.has(wheel) and sizes[at] <= wheel
+  }
+}
+
+proof fn size_is_tried(
+  ways: [List<Teeth>],
+  earlier: [List<Teeth>],
+  rests: [List<Teeth>],
+  product: Int,
+  count: Int,
+  sizes: [Teeth],
+  at: Int,
+) {
+  require is_rising(sizes), count > 0, 0 <= at < sizes.size
+  require has_factorings(earlier, product, count, sizes, at)
+  require every way in earlier { ways.has(way) }
+  require every rest in rests { ways.has([sizes[at]] + rest) }
+  require product % sizes[at] != 0
+    or has_every_factoring(rests, product / sizes[at], count - 1, sizes[at..])
+  claim has_factorings(ways, product, count, sizes, at + 1)
+
+  prove every half: List<Teeth> {
+    if is_factoring(half, product, count, sizes) and half[0] == sizes[at] { ways.has(half) }
+  } by {
+    factoring_splits(half, product, count, sizes, at)
+    prove rests.has(half[1..])
+    prove [sizes[at]] + half[1..] == half
+  }
+}
+
+proof fn later_sizes_are_too_large(
+  ways: [List<Teeth>],
+  product: Int,
+  count: Int,
+  sizes: [Teeth],
+  at: Int,
+) {
+  require is_rising(sizes), count > 0, 0 <= at < sizes.size
+  require has_factorings(ways, product, count, sizes, at), Int(sizes[at]).power(count) > product
+  claim has_every_factoring(ways, product, count, sizes)
+
+  prove every half: List<Teeth> {
+    if is_factoring(half, product, count, sizes) { sizes[..at].has(half[0]) }
+  } by {
+    if sizes[at] <= half[0] { product_is_at_least(half, sizes[at]) }
+  }
+}
