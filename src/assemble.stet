@@ -1,7 +1,9 @@
 // Joins two halves into a train. Each half fits the drawer alone, but they may want the same wheel.
 import ./drawer { Drawer, Teeth }
-import ./halves { StageCount }
+import ./halves { StageCount, has_every_factoring, is_factoring, product_of }
 import ./train { Direction, Stage, Train }
+
+part proofs/assemble
 
 // What every train of one length is made from. `sizes` is the drawer's, worked out once.
 pub type Bench { drawer: Drawer, sizes: List<Teeth>, stage_count: StageCount, has_idler: Bool }
@@ -14,12 +16,46 @@ pub fn Bench.of(drawer: Drawer, stage_count: StageCount, direction: Direction) -
   Bench { drawer, sizes: drawer.sizes(), stage_count, has_idler }
 }
 
+// Whether the train has this bench's length, and the drawer has all of its wheels.
+pub spec fn Bench.can_build(self, layout: Train) -> Bool {
+  layout.stages.size == @stage_count
+    and (layout.idler is not none) == @has_idler
+    and @drawer.covers(layout.parts())
+}
+
+pub spec fn Bench.makes(self, layout: Train, driver_product: Int, driven_product: Int) -> Bool {
+  opaque
+  @can_build(layout)
+    and train.driver_product(layout.stages) == driver_product
+    and train.driven_product(layout.stages) == driven_product
+}
+
 // Returns the train with the fewest teeth whose halves have these products, if there is one.
 pub fn Bench.assemble(self, driver_product: Int, driven_product: Int) -> Train? {
+  claim if result is some(made) { @makes(made, driver_product, driven_product) }
+  claim if result is none {
+    every other: Train { not @makes(other, driver_product, driven_product) }
+  }
+
+  driver_ways = @ways_by_teeth(driver_product)
   driven_ways = @ways_by_teeth(driven_product)
   var best: Train? = none, fewest_teeth = Int.max_value()
-  for drivers in @ways_by_teeth(driver_product) {
-    for driven in driven_ways {
+  for at, drivers in driver_ways {
+    invariant if best is some(made) { @makes(made, driver_product, driven_product) }
+    invariant if best is none {
+      fewest_teeth == Int.max_value() and @none_join(driver_ways[..at], driven_ways)
+    }
+
+    for index, driven in driven_ways {
+      invariant if best is some(made) { @makes(made, driver_product, driven_product) }
+      invariant if best is none {
+        fewest_teeth == Int.max_value() and @none_join(driver_ways[..at], driven_ways)
+      }
+
+      invariant if best is none {
+        every tried in driven_ways[..index] { not @drawer.covers(drivers + tried) }
+      }
+
       if total(drivers) + total(driven) >= fewest_teeth { break }
       joined = @join(drivers, driven) else continue
       if joined.total_teeth() < fewest_teeth {
@@ -29,18 +65,44 @@ pub fn Bench.assemble(self, driver_product: Int, driven_product: Int) -> Train? 
     }
   }
 
+  prove every other: Train {
+    if @makes(other, driver_product, driven_product) { best is not none }
+  } by {
+    train_has_halves(self, other, driver_product, driven_product)
+    prove driver_ways.has(other.drivers().sorted()) and driven_ways.has(other.driven().sorted())
+  }
+
   best
 }
 
-fn total(wheels: [Teeth]) -> Int { wheels.sum(teeth => Int(teeth)) }
+spec fn Bench.none_join(self, driver_ways: [List<Teeth>], driven_ways: [List<Teeth>]) -> Bool {
+  every drivers in driver_ways {
+    every driven in driven_ways { not @drawer.covers(drivers + driven) }
+  }
+}
+
+fn total(wheels: [Teeth]) -> Int {
+  claim 0 <= result <= drawer.max_teeth * wheels.size
+
+  wheels.sum(teeth => Int(teeth))
+}
 
 fn Bench.ways_by_teeth(self, product: Int) -> List<List<Teeth>> {
+  claim every way in result { way.size == @stage_count and product_of(way) == product }
+  claim has_every_factoring(result, product, @stage_count, @sizes)
+
   halves.factorings(product, @stage_count, @sizes).sorted_by(way => total(way))
 }
 
 // Both halves are in rising order, and pairing them that way keeps the steepest mesh as gentle as
 // it can be. The idler is the smallest wheel that's left.
 fn Bench.join(self, drivers: List<Teeth>, driven: List<Teeth>) -> Train? {
+  proved require drivers.size == @stage_count, driven.size == @stage_count
+  claim (result is not none) == @drawer.covers(drivers + driven)
+  claim if result is some(made) { @makes(made, product_of(drivers), product_of(driven)) } by {
+    if result is some(made) { halves_make_train(self, made, drivers, driven) }
+  }
+
   wheels = drivers + driven
   if not @drawer.can_supply(wheels) { return none }
 

@@ -31,6 +31,11 @@ pub spec fn Drawer.covers(self, wheels: [Teeth]) -> Bool {
   }
 }
 
+// Whether there's a wheel of this size left, once those `in_use` have been taken.
+pub spec fn Drawer.can_spare(self, teeth: Teeth, in_use: [Teeth]) -> Bool {
+  @cuttable.has(teeth) or in_use.count(wheel => wheel == teeth) < (@owned.get(teeth) else 0)
+}
+
 // Whether there are this many wheels, of any sizes.
 pub fn Drawer.has_at_least(self, count: Int) -> Bool {
   @cuttable.size > 0 or @owned.values().sum(held => i128(held)) >= count

@@ -1,6 +1,6 @@
 // A train of wheels from the shaft to the planet, and what it does.
 import big { Integer }
-import ./drawer { Teeth }
+import ./drawer { Teeth, max_teeth }
 import ./fraction { Fraction }
 import ./rational { Rational }
 
@@ -14,6 +14,14 @@ pub data Stage { driver: Teeth, driven: Teeth }
 // An idler sits between the two wheels of the last stage. It changes the direction, but not the
 // ratio.
 pub data Train { stages: List<Stage>, idler: Teeth? = none }
+
+pub spec fn Train.drivers(self) -> List<Teeth> { @stages.map(stage => stage.driver) }
+pub spec fn Train.driven(self) -> List<Teeth> { @stages.map(stage => stage.driven) }
+
+// All that has to come out of the drawer.
+pub spec fn Train.parts(self) -> List<Teeth> {
+  if @idler is some(idler) { @drivers() + @driven() + [idler] } else { @drivers() + @driven() }
+}
 
 pub fn Train.wheels(self) -> List<Teeth> {
   claim result.size == 2 * @stages.size + Int(@idler is not none)
@@ -41,7 +49,11 @@ pub fn Train.wheel_count(self) -> Int {
   2 * @stages.size + Int(@idler is not none)
 }
 
-pub fn Train.total_teeth(self) -> Int { @wheels().sum(teeth => Int(teeth)) }
+pub fn Train.total_teeth(self) -> Int {
+  claim result <= max_teeth * @wheel_count()
+
+  @wheels().sum(teeth => Int(teeth))
+}
 
 pub fn Train.direction(self) -> Direction {
   claim result == direction_after(@stages.size + Int(@idler is not none))

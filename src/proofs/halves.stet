@@ -43,7 +43,7 @@ spec fn merges(merged: [Int], known: [Int], shorter: [Int], teeth: Teeth) -> Boo
     and every factor in shorter { merged.has(factor * teeth) }
 }
 
-pub proof fn product_without(wheels: [Teeth], at: Int) {
+proof fn product_without(wheels: [Teeth], at: Int) {
   require 0 <= at < wheels.size
   claim product_of(wheels) == product_of(wheels.without(at)) * wheels[at]
 
@@ -53,6 +53,22 @@ pub proof fn product_without(wheels: [Teeth], at: Int) {
     prove wheels.without(at)[..last - 1] == wheels[..last].without(at)
   } else {
     prove wheels.without(at) == wheels[..last]
+  }
+}
+
+pub proof fn order_keeps_product(a: [Teeth], b: [Teeth]) {
+  require is_permutation(a, b)
+  claim product_of(a) == product_of(b)
+  decreases a.size
+
+  permutation_size(a, b)
+  if a.size > 0 {
+    permutation_has_same_items(a, b)
+    if b.find(a[0]) is some(at) {
+      product_without(a, 0)
+      product_without(b, at)
+      order_keeps_product(a.without(0), b.without(at))
+    }
   }
 }
 
@@ -80,7 +96,7 @@ proof fn merging_adds_a_wheel(
     if half.find(teeth) is some(at) {
       rest = half.without(at)
       product_without(half, at)
-      before.drawer.covers_without(half, at)
+      before.drawer.covers_fewer(half, rest)
       prove rest.count(other => other == teeth) == half.count(other => other == teeth) - 1
       prove is_within(rest, before.done, teeth, used)
       prove shorter.has(product_of(rest))
