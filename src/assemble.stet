@@ -6,11 +6,40 @@ import ./train { Direction, Stage, Train }
 part proofs/assemble
 
 // What every train of one length is made from. `sizes` is the drawer's, worked out once.
-pub type Bench { drawer: Drawer, sizes: List<Teeth>, stage_count: StageCount, has_idler: Bool }
+pub type Bench {
+  pub readonly drawer: Drawer,
+  sizes: List<Teeth>,
+  pub readonly stage_count: StageCount,
+  has_idler: Bool,
+}
   claim @drawer.has_sizes(@sizes)
 
 // Returns none if the drawer has too few wheels for any such train.
 pub fn Bench.of(drawer: Drawer, stage_count: StageCount, direction: Direction) -> Bench? {
+  claim if result is some(bench) {
+    identical(bench.drawer, drawer) and bench.stage_count == stage_count
+  }
+
+  claim if result is some(bench) {
+    every layout: Train {
+      bench.can_build(layout)
+        == (layout.stages.size == stage_count
+          and layout.direction() == direction
+          and drawer.covers(layout.parts()))
+    }
+  }
+
+  // If there are too few wheels for this length, there are too few for a longer one.
+  claim every layout: Train {
+    if layout.stages.size >= stage_count
+        and layout.direction() == direction
+        and drawer.covers(layout.parts()) {
+      result is not none
+    }
+  } by {
+    drawer.holds_what_it_covers(layout.parts())
+  }
+
   has_idler = train.needs_idler(stage_count, direction)
   if not drawer.has_at_least(2 * stage_count + Int(has_idler)) { return none }
   Bench { drawer, sizes: drawer.sizes(), stage_count, has_idler }

@@ -38,7 +38,13 @@ pub spec fn Drawer.can_spare(self, teeth: Teeth, in_use: [Teeth]) -> Bool {
 
 // Whether there are this many wheels, of any sizes.
 pub fn Drawer.has_at_least(self, count: Int) -> Bool {
+  claim result == @holds(count)
+
   @cuttable.size > 0 or @owned.values().sum(held => i128(held)) >= count
+}
+
+pub spec fn Drawer.holds(self, count: Int) -> Bool {
+  @cuttable.size > 0 or @owned.entry_list().sum(entry => entry.value) >= count
 }
 
 // Returns each size that can be had, smallest first.

@@ -2,9 +2,12 @@
 // nearest to the target, in place of trying every pair.
 import ./assemble { Bench }
 import ./fraction { Fraction }
-import ./halves { StageCount }
+import ./halves { StageCount, are_products, has_every_half }
+import ./rational { Rational }
 import ./recheck { Request }
 import ./train { Train }
+
+part proofs/search
 
 // This keeps a search to seconds, and to a few hundred megabytes.
 pub const max_products = 10_000_000
@@ -40,41 +43,111 @@ type Contest {
   simpler_miss: Fraction?,
   best: Found? = none,
 }
+  claim @target.top() > 0
+  claim if @best is some(best) { best.is_a_gain(@bench, @target, @simpler_miss) }
+
+spec fn Found.is_a_gain(self, bench: Bench, target: Fraction, simpler_miss: Fraction?) -> Bool {
+  bench.can_build(@train)
+    and @miss.value() == @train.true_ratio().distance(target.value())
+    and if simpler_miss is some(simpler) { @miss.value().is_below(simpler.value()) }
+}
+
+// Whether a train that's already been found misses by no more than this.
+spec fn is_matched(miss: Rational, best: Found?, simpler_miss: Fraction?) -> Bool {
+  if best is some(found) { return found.miss.value().is_at_most(miss) }
+  simpler_miss is some(simpler) and simpler.value().is_at_most(miss)
+}
 
 // Returns the closest train that misses by less than `simpler_miss`.
 fn closest(bench: Bench, products: [Int], target: Fraction, simpler_miss: Fraction?) -> Found? {
+  proved require target.top() > 0, are_products(products, bench.stage_count)
+  proved require has_every_half(products, bench.drawer, bench.stage_count)
+  claim if result is some(found) { found.is_a_gain(bench, target, simpler_miss) }
+  claim every rival: Train {
+    if bench.can_build(rival) {
+      is_matched(rival.true_ratio().distance(target.value()), result, simpler_miss)
+    }
+  }
+
   var contest = Contest { bench, target, simpler_miss }
 
   // The last pass alone gives the answer. But if the target is out of reach, each product in turn
   // is closer than the last, and assembling them all is slow. The coarse passes set the bar first.
-  for step in [4096, 64, 1] {
+  for step in [4096, 64] {
     for at in 0..products.size by step { contest.try_driven(products[at], products) }
   }
 
+  for at, driven in products {
+    invariant every tried in products[..at] {
+      every drivers in products { contest.rules_out(drivers, tried) }
+    }
+
+    contest.try_driven(driven, products)
+  }
+
+  proof contest.every_train_is_matched(products)
   contest.best
 }
 
 // Works outward from the ideal driving half, since the nearest ones may need wheels that `driven`
 // has used up.
 fn Contest.try_driven(edit self, driven: Int, products: [Int]) {
-  ideal = @target.times(driven).floor().to_int()
-  first_above = if ideal is some(floor) {
-    products.partition_point(product => product <= floor)
-  } else {
-    products.size  // It's too large for an Int, so it's above them all.
-  }
+  proved require driven > 0, are_products(products, @bench.stage_count)
+  claim @follows(old self)
+  claim every drivers in products { @rules_out(drivers, driven) }
 
+  first_above = first_above_ideal(@target, driven, products)
   for at in reverse 0..first_above {
-    if not @try_pair(products[at], driven) { break }
+    invariant @follows(old self)
+      and every tried in at..first_above { @rules_out(products[tried], driven) }
+
+    if not @try_pair(products[at], driven) {
+      prove every farther in 0..at { @rules_out(products[farther], driven) } by {
+        @farther_is_ruled_out(products[farther], products[at], driven)
+      }
+
+      break
+    }
   }
 
   for at in first_above..products.size {
-    if not @try_pair(products[at], driven) { break }
+    invariant @follows(old self) and every tried in 0..at { @rules_out(products[tried], driven) }
+
+    if not @try_pair(products[at], driven) {
+      prove every farther in at..products.size { @rules_out(products[farther], driven) } by {
+        @farther_is_ruled_out(products[farther], products[at], driven)
+      }
+
+      break
+    }
   }
+}
+
+// Returns the index of the first driving half that would turn the planet too fast.
+fn first_above_ideal(target: Fraction, driven: Int, products: [Int]) -> Int {
+  proved require target.top() >= 0,
+    driven > 0,
+    every j in 0..products.size {
+      every i in 0..j { products[i] < products[j] }
+    }
+
+  claim 0 <= result <= products.size
+  claim every at, drivers in products {
+    (at < result) == pair(drivers, driven).is_at_most(target.value())
+  }
+
+  // If it's too large for an Int, it's above them all.
+  ideal = target.times(driven).floor().to_int() else return products.size
+  products.partition_point(product => product <= ideal)
 }
 
 // Keeps the pair's train if it's the best so far. Returns false if its ratio is too far out to be.
 fn Contest.try_pair(edit self, drivers: Int, driven: Int) -> Bool {
+  proved require driven > 0
+  claim @follows(old self) by { @keeps_up_with(old self) }
+  claim @rules_out(drivers, driven)
+  claim result or @has_matched(drivers, driven)
+
   miss = Fraction(drivers, driven).distance(@target)
   if not @is_in_reach(miss) { return false }
 

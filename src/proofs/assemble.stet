@@ -29,7 +29,16 @@ proof fn train_has_halves(bench: Bench, train: Train, driver_product: Int, drive
   bench.drawer.covers_fewer(train.parts(), train.drivers().sorted() + train.driven().sorted())
 }
 
-pub proof fn products_agree(stages: [Stage]) {
+pub proof fn Bench.halves_are_listed(self, layout: Train, products: [Int]) {
+  require @can_build(layout), halves.has_every_half(products, @drawer, @stage_count)
+  claim products.has(layout.true_ratio().top) and products.has(layout.true_ratio().bottom)
+
+  products_agree(layout.stages)
+  @drawer.covers_fewer(layout.parts(), layout.drivers())
+  @drawer.covers_fewer(layout.parts(), layout.driven())
+}
+
+proof fn products_agree(stages: [Stage]) {
   claim train.driver_product(stages) == product_of(stages.map(stage => stage.driver))
   claim train.driven_product(stages) == product_of(stages.map(stage => stage.driven))
 

@@ -13,3 +13,45 @@ pub proof fn Drawer.covers_one_more(self, wheels: [Teeth], teeth: Teeth) {
   require @covers(wheels), @can_spare(teeth, wheels)
   claim @covers(wheels + [teeth])
 }
+
+// No size is listed twice, so no wheel is counted twice.
+proof fn Drawer.counts_each_once(self, wheels: [Teeth]) {
+  claim @owned.entry_list().sum(entry => wheels.count(wheel => wheel == entry.key))
+    == wheels.count(wheel => @owned.has(wheel))
+  decreases wheels.size
+
+  entries = @owned.entry_list()
+  if wheels.last() is some(last) {
+    rest = wheels[..wheels.size - 1]
+    @counts_each_once(rest)
+    prove wheels == rest + [last]
+    if entries.find_where(entry => entry.key == last) is some(at) {
+      sum_differs_at(
+        entries,
+        at,
+        entry => wheels.count(wheel => wheel == entry.key),
+        entry => rest.count(wheel => wheel == entry.key),
+      )
+    } else {
+      sum_same(
+        entries,
+        entry => wheels.count(wheel => wheel == entry.key),
+        entry => rest.count(wheel => wheel == entry.key),
+      )
+    }
+  }
+}
+
+pub proof fn Drawer.holds_what_it_covers(self, wheels: [Teeth]) {
+  require @covers(wheels)
+  claim @holds(wheels.size)
+
+  if @cuttable.size == 0 {
+    @counts_each_once(wheels)
+    sum_le(
+      @owned.entry_list(),
+      entry => wheels.count(wheel => wheel == entry.key),
+      entry => entry.value,
+    )
+  }
+}
