@@ -1,6 +1,7 @@
 // Checks a proposed train from scratch. Nothing that the search or Python says is taken on trust.
 import ./drawer { Drawer }
 import ./fraction { Fraction }
+import ./rational { Rational }
 import ./target { Target }
 import ./train { Direction, Train, driven_product, driver_product }
 
@@ -14,11 +15,30 @@ pub data Candidate { train: Train, ratio: Fraction }
 // shaft.
 pub data Survivor { train: Train, ratio: Fraction, miss: Fraction }
 
+pub spec fn Request.can_build(self, train: Train) -> Bool {
+  train.stages.size > 0 and @drawer.covers(train.parts()) and train.direction() == @direction
+}
+
+pub spec fn Request.miss_of(self, train: Train) -> Rational {
+  train.true_ratio().distance(@target.ratio.value())
+}
+
+// Whether, of all that can be built, every simpler train is less accurate, and none that's as
+// simple is more accurate.
+pub spec fn Request.is_best(self, train: Train) -> Bool {
+  opaque
+  @can_build(train) and every rival: Train {
+    if @can_build(rival) and rival.wheel_count() <= train.wheel_count() {
+      @miss_of(train).is_at_most(@miss_of(rival))
+        and if rival.wheel_count() < train.wheel_count() {
+          @miss_of(train).is_below(@miss_of(rival))
+        }
+    }
+  }
+}
+
 pub spec fn Request.allows(self, train: Train, ratio: Fraction) -> Bool {
-  train.stages.size > 0
-    and @drawer.covers(train.wheels())
-    and train.direction() == @direction
-    and ratio.top() * driven_product(train.stages) == driver_product(train.stages) * ratio.bottom()
+  @can_build(train) and ratio.value().equals(train.true_ratio())
 }
 
 pub spec fn Request.is_met_by(self, survivor: Survivor) -> Bool {
@@ -45,6 +65,7 @@ pub fn Request.recheck(self, candidate: Candidate) -> Survivor? {
   if train.stages.is_empty() or train.direction() != @direction { return none }
   if not @drawer.can_supply(train.wheels()) { return none }
   if ratio.compare(train.ratio()) != 0 { return none }
+  proof rational.equals_keep_order(ratio.value(), train.true_ratio(), @target.ratio.value())
   Survivor { train, ratio, miss: ratio.distance(@target.ratio) }
 }
 

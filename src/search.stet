@@ -1,6 +1,7 @@
 // The meet-in-the-middle search. For each driven half, it looks up the driving halves that come
 // nearest to the target, in place of trying every pair.
 import ./assemble { Bench }
+import ./drawer
 import ./fraction { Fraction }
 import ./halves { StageCount, are_products, has_every_half }
 import ./rational { Rational }
@@ -18,18 +19,61 @@ pub data Outcome { trains: List<Train>, gave_up_at: StageCount? = none }
 
 type Found { train: Train, miss: Fraction }
 
+// The most stages that a train could have and still have been considered.
+pub spec fn Outcome.searched(self, most_stages: Int) -> Int {
+  if @gave_up_at is some(stage_count) { stage_count - 1 } else { most_stages }
+}
+
+// Whether one of the trains is as simple as the rival, and as accurate.
+pub spec fn is_served(request: Request, trains: [Train], rival: Train) -> Bool {
+  any found in trains {
+    found.wheel_count() <= rival.wheel_count()
+      and request.miss_of(found).is_at_most(request.miss_of(rival))
+  }
+}
+
 // Each further stage adds at least one wheel, with or without an idler. So the lengths are tried
 // from the simplest up, and one that's left out is never simpler than a train that was found.
 pub fn search(request: Request, most_stages: StageCount, limit: Size = max_products) -> Outcome {
+  claim every found in result.trains { request.is_best(found) and found.stages.size <= most_stages }
+
+  // Nothing is missed, at the lengths that were searched.
+  claim every rival: Train {
+    if request.can_build(rival) and rival.stages.size <= result.searched(most_stages) {
+      is_served(request, result.trains, rival)
+    }
+  }
+
+  // If the wheels can make a train at all, of any length, one is found.
+  claim every layout: Train {
+    if request.can_build(layout) and limit >= drawer.max_teeth { result.trains.size > 0 }
+  } by {
+    one_stage_is_enough(request, layout)
+  }
+
   var trains = List<Train>(), simpler_miss: Fraction? = none
-  for stage_count in 1..=most_stages {
+  for stage_count in 1..most_stages + 1 {
+    invariant is_complete(request, trains, stage_count - 1)
+      and is_least_miss(request, trains, simpler_miss)
+
     bench = Bench.of(request.drawer, stage_count, request.direction) else break
     products = halves.products(request.drawer, stage_count, limit)
       else return Outcome { trains, gave_up_at: stage_count }
 
-    found = closest(bench, products, request.target.ratio, simpler_miss) else continue
+    best = closest(bench, products, request.target.ratio, simpler_miss)
+    prove has_matched_length(request, stage_count, best, simpler_miss)
+    found = best else {
+      proof length_adds_nothing(request, trains, stage_count, simpler_miss)
+      continue
+    }
+
+    proof length_adds_a_train(request, trains, found, simpler_miss)
     trains.push(found.train)
-    if not found.miss.is_positive() { break }
+    if not found.miss.is_positive() {
+      proof exact_train_ends_it(request, trains, found.train, most_stages)
+      break
+    }
+
     simpler_miss = found.miss
   }
 

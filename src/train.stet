@@ -26,6 +26,10 @@ pub spec fn Train.parts(self) -> List<Teeth> {
 pub fn Train.wheels(self) -> List<Teeth> {
   claim result.size == 2 * @stages.size + Int(@idler is not none)
   claim every size: Teeth {
+    result.count(wheel => wheel == size) == @parts().count(wheel => wheel == size)
+  }
+
+  claim every size: Teeth {
     result.count(wheel => wheel == size)
       == @stages.count(stage => stage.driver == size)
         + @stages.count(stage => stage.driven == size)

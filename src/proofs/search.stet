@@ -78,3 +78,121 @@ proof fn Contest.every_train_is_matched(self, products: [Int]) {
     prove @bench.makes(rival, rival.true_ratio().top, rival.true_ratio().bottom)
   }
 }
+
+// ## Every length
+
+// What `search` knows once it has been through the trains of up to `searched` stages.
+spec fn is_complete(request: Request, trains: [Train], searched: Int) -> Bool {
+  opaque
+  (every found in trains { request.is_best(found) and found.stages.size <= searched })
+    and every rival: Train {
+      if request.can_build(rival) and rival.stages.size <= searched {
+        is_served(request, trains, rival)
+      }
+    }
+}
+
+// Whether `miss` is that of the last train, which is the closest.
+spec fn is_least_miss(request: Request, trains: [Train], miss: Fraction?) -> Bool {
+  least = miss else return trains.size == 0
+  (any found in trains { request.miss_of(found) == least.value() })
+    and every found in trains { least.value().is_at_most(request.miss_of(found)) }
+}
+
+spec fn has_matched_length(
+  request: Request,
+  stage_count: Int,
+  best: Found?,
+  simpler_miss: Fraction?,
+) -> Bool {
+  opaque
+  every rival: Train {
+    if request.can_build(rival) and rival.stages.size == stage_count {
+      is_matched(request.miss_of(rival), best, simpler_miss)
+    }
+  }
+}
+
+proof fn length_adds_nothing(
+  request: Request,
+  trains: [Train],
+  stage_count: Int,
+  simpler_miss: Fraction?,
+) {
+  require is_complete(request, trains, stage_count - 1),
+    is_least_miss(request, trains, simpler_miss)
+  require has_matched_length(request, stage_count, none, simpler_miss)
+  claim is_complete(request, trains, stage_count)
+}
+
+proof fn length_adds_a_train(
+  request: Request,
+  trains: [Train],
+  found: Found,
+  simpler_miss: Fraction?,
+) {
+  spec stage_count = found.train.stages.size
+
+  require is_complete(request, trains, stage_count - 1),
+    is_least_miss(request, trains, simpler_miss)
+  require has_matched_length(request, stage_count, found, simpler_miss)
+  require request.can_build(found.train), found.miss.value() == request.miss_of(found.train)
+  require if simpler_miss is some(simpler) { found.miss.value().is_below(simpler.value()) }
+
+  claim is_complete(request, trains + [found.train], stage_count)
+  claim is_least_miss(request, trains + [found.train], found.miss)
+
+  miss = found.miss.value()
+  prove every shorter in trains { miss.is_below(request.miss_of(shorter)) } by {
+    if simpler_miss is some(simpler) {
+      rational.order_is_transitive(miss, simpler.value(), request.miss_of(shorter))
+    }
+  }
+
+  prove every rival: Train {
+    if request.can_build(rival) and rival.stages.size < stage_count {
+      miss.is_below(request.miss_of(rival))
+    }
+  } by {
+    prove is_served(request, trains, rival)
+    if trains.first_where(shorter => request.miss_of(shorter).is_at_most(request.miss_of(rival)))
+        is some(shorter) {
+      rational.order_is_transitive(miss, request.miss_of(shorter), request.miss_of(rival))
+    }
+  }
+
+  prove request.is_best(found.train)
+  prove every rival: Train {
+    if request.can_build(rival) and rival.stages.size <= stage_count {
+      is_served(request, trains + [found.train], rival)
+    }
+  } by {
+    cases rival.stages.size == stage_count
+  }
+}
+
+proof fn exact_train_ends_it(request: Request, trains: [Train], exact: Train, most_stages: Int) {
+  require is_complete(request, trains, exact.stages.size), trains.has(exact)
+  require request.miss_of(exact).top == 0, exact.stages.size <= most_stages
+  claim is_complete(request, trains, most_stages)
+
+  prove every rival: Train { request.miss_of(exact).is_at_most(request.miss_of(rival)) }
+}
+
+// If any train can be built, so can one of a single stage. Its idler is one of the spare wheels.
+proof fn one_stage_is_enough(request: Request, layout: Train) {
+  require request.can_build(layout)
+  claim any short: Train { request.can_build(short) and short.stages.size == 1 }
+
+  if layout.stages.size > 1 {
+    short = Train {
+      stages: [layout.stages[0]],
+      idler: if request.direction == :same { layout.stages[1].driver } else { none },
+    }
+
+    prove layout.drivers() == layout.drivers()[..2] + layout.drivers()[2..]
+    prove layout.driven() == layout.driven()[..1] + layout.driven()[1..]
+    request.drawer.covers_fewer(layout.parts(), short.parts())
+    prove request.can_build(short)
+  }
+}
