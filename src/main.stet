@@ -9,7 +9,7 @@ import ./recheck { Candidate, Request }
 import ./report
 import ./search
 import ./shortlist { Shortlist }
-import ./train
+import ./train { Train }
 
 // Finds gear trains that keep an orrery's planet in step with the sky.
 data Options {
@@ -48,8 +48,30 @@ fn main() -> u8 {
   }
 
   direction: train.Direction = if options.opposite { :opposite } else { :same }
-  request = Request { target, direction, drawer: wheels }
-  outcome = search.search(request, options.stages)
+  recommend(Request { target, direction, drawer: wheels }, options.stages)
+}
+
+// Searches, prints the shortlist and returns the exit code.
+fn recommend(request: Request, most_stages: StageCount) -> u8 {
+  // No train is shown if the drawer allows another that's both simpler and more accurate.
+  claim before report.report(list) {
+    identical(list.request, request)
+      and every entry in list.entries { request.is_best(entry.train) }
+  }
+
+  // The builder is only sent away if no train can be built, of any length.
+  claim if result == no_train {
+    every layout: Train { not request.can_build(layout) }
+  }
+
+  // Otherwise every train that the search found is printed, unless the run reports a bug.
+  claim result == no_train or result == failed_recheck or any report.report(list) returned text {
+    list.entries.size > 0
+      and (every found in search.search(request, most_stages).trains { list.shows(found) })
+      and Console.print(text.trim_end()) called
+  }
+
+  outcome = search.search(request, most_stages)
   if outcome.trains.is_empty() {
     return complain(
       no_train,
@@ -57,10 +79,7 @@ fn main() -> u8 {
     )
   }
 
-  list = Shortlist(request, outcome.trains.map(found => {
-    Candidate { train: found, ratio: Exact.lowest_terms(found.ratio()) }
-  }))
-
+  list = Shortlist(request, with_reduced_ratios(outcome.trains))
   Console.print(report.report(list).trim_end())
 
   if outcome.gave_up_at is some(stages) {
@@ -75,4 +94,11 @@ fn main() -> u8 {
   }
 
   0
+}
+
+fn with_reduced_ratios(trains: [Train]) -> List<Candidate> {
+  claim result.size == trains.size
+  claim every at, found in trains { result[at].train == found }
+
+  trains.map(found => Candidate { train: found, ratio: Exact.lowest_terms(found.ratio()) })
 }

@@ -1,5 +1,9 @@
 // Ranks the trains that survive their recheck. Only this module can make a Shortlist.
+import ./rational
 import ./recheck { Candidate, Request, Survivor }
+import ./train { Train }
+
+part proofs/shortlist
 
 // `rejected` counts the candidates that failed their recheck, which only a bug in the search or in
 // Python can cause.
@@ -27,6 +31,10 @@ pub type Shortlist {
   claim every later, b in @entries {
     every a in @entries[..later] { not is_simpler(b, a) }
   }
+
+pub spec fn Shortlist.shows(self, train: Train) -> Bool {
+  any entry in @entries { entry.train == train }
+}
 
 spec fn is_simpler(a: Survivor, b: Survivor) -> Bool {
   a.train.wheel_count() < b.train.wheel_count()
@@ -79,6 +87,10 @@ fn survivors_of(request: Request, candidates: [Candidate]) -> List<Survivor> {
     if request.recheck(candidate) is some(survivor) { result.has(survivor) }
   }
 
+  claim if result.size == candidates.size {
+    every candidate in candidates { request.recheck(candidate) is not none }
+  }
+
   candidates.filter_map(candidate => request.recheck(candidate))
 }
 
@@ -95,6 +107,23 @@ pub fn Shortlist.new(request: Request, candidates: [Candidate]) -> Shortlist {
     }
   }
 
+  claim every entry in result.entries {
+    any candidate in candidates { candidate.train == entry.train }
+  }
+
+  // A train that's the best of its length is listed, unless something failed its recheck.
+  claim every candidate in candidates {
+    if request.is_best(candidate.train) and result.rejected == 0 { result.shows(candidate.train) }
+  }
+
   survivors = survivors_of(request, candidates)
+  prove every best in survivors {
+    every other in survivors {
+      if request.is_best(best.train) { not beats(other, best) }
+    }
+  } by {
+    best_is_unbeaten(request, best, other)
+  }
+
   Shortlist { request, entries: unbeaten(survivors), rejected: candidates.size - survivors.size }
 }
