@@ -1,5 +1,7 @@
 // Asks Python's fractions module for exact values. exact.py answers the port.
+import big { Integer, Nat }
 import ./fraction { Fraction }
+import ./rational { Rational }
 import ./target { Target }
 
 // A number of days, as the builder wrote it. Python would also read 1e999999999, and never finish.
@@ -29,8 +31,50 @@ pub port Exact {
 
 pub data WrongTarget {}
 
-// Python's division is checked by cross-multiplication. Its reading of the digits is trusted.
+// Python's reading of the digits and its division are both checked, by cross-multiplication.
 pub fn read_target(planet: Period, shaft: Period) -> Target {
+  claim if succeeds {
+    is_entered_as(result.planet, planet) and is_entered_as(result.shaft, shaft)
+  }
+
   Reading { planet: planet_days, shaft: shaft_days, ratio } = Exact.target(planet, shaft)
+  if not is_read_right(planet_days, planet) or not is_read_right(shaft_days, shaft) {
+    fail WrongTarget {}
+  }
+
   Target.of(planet_days, shaft_days, ratio) else fail WrongTarget {}
+}
+
+pub spec fn is_entered_as(days: Fraction, text: [u8]) -> Bool {
+  if text.cut('/') is (top, some(bottom)) {
+    return days.value()
+      .equals(Rational { top: value_of_digits(top, 10), bottom: value_of_digits(bottom, 10) })
+  }
+
+  (whole, after_point) = text.cut('.')
+  places = after_point else []
+  days.value().equals(Rational {
+    top: value_of_digits(whole + places, 10),
+    bottom: big.power(10, places.size),
+  })
+}
+
+fn is_read_right(days: Fraction, period: Period) -> Bool {
+  claim result == is_entered_as(days, period)
+
+  if period.cut('/') is (top, some(bottom)) {
+    return is_quotient(days, number(top), number(bottom))
+  }
+
+  (whole, after_point) = period.cut('.')
+  places = after_point else ""
+  is_quotient(days, number("{whole}{places}"), Integer.from_int(10).pow(places.size))
+}
+
+fn is_quotient(days: Fraction, top: Integer, bottom: Integer) -> Bool {
+  days.numerator.mul(bottom).compare(top.mul(days.denominator)) == 0
+}
+
+fn number(digits: Str) -> Integer {
+  (Nat.parse_decimal(digits) else panic("each part of a Period is all digits")).to_integer()
 }

@@ -40,6 +40,14 @@ test "a wrong division from Python is caught" {
   expect read_target("2", "1") fails WrongTarget {}
 }
 
+test "a period that Python read as a float is caught" {
+  long = "2.0000000000000000000000001"
+  two = Fraction(2, 1)
+  Exact.target.answer_next(Reading { planet: two, shaft: two, ratio: Fraction(1, 1) })
+  (planet, shaft) = each((long, "2"), ("2", long))
+  expect read_target(planet, shaft) fails WrongTarget {}
+}
+
 test "Python reduces a ratio" {
   expect Exact.lowest_terms(Fraction(140, 660)) == Fraction(7, 33)
 }

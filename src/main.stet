@@ -37,7 +37,23 @@ fn complain(exit_code: u8, message: Str) -> u8 {
   io.report(exit_code, "orrery: {system.unquoted_line(message)}")
 }
 
+// Whether the request is just what the options ask for.
+spec fn Options.asks_for(self, request: Request) -> Bool {
+  exact.is_entered_as(request.target.planet, @planet)
+    and exact.is_entered_as(request.target.shaft, @shaft)
+    and (request.direction == :opposite) == @opposite
+}
+
 fn main() -> u8 {
+  claim before recommend(request, most_stages) {
+    any cli.read<Options>(_, _, _, _, _) returned options {
+      options.asks_for(request)
+        and most_stages == options.stages
+        and Drawer.parse(options.cut, options.own) returns wheels
+        and identical(request.drawer, wheels)
+    }
+  }
+
   options = cli.read<Options>("orrery") catch e { return cli.report(e) }
   wheels = Drawer.parse(options.cut, options.own) catch e {
     return complain(bad_usage, "\"{e.entry}\": {e.problem.message}")
