@@ -13,6 +13,7 @@ pub type Bench {
   has_idler: Bool,
 }
   claim @drawer.has_sizes(@sizes)
+  claim @drawer.holds(2 * @stage_count + Int(@has_idler))
 
 // Returns none if the drawer has too few wheels for any such train.
 pub fn Bench.of(drawer: Drawer, stage_count: StageCount, direction: Direction) -> Bench? {
@@ -127,6 +128,7 @@ fn Bench.ways_by_teeth(self, product: Int) -> List<List<Teeth>> {
 // it can be. The idler is the smallest wheel that's left.
 fn Bench.join(self, drivers: List<Teeth>, driven: List<Teeth>) -> Train? {
   proved require drivers.size == @stage_count, driven.size == @stage_count
+  claim never panics
   claim (result is not none) == @drawer.covers(drivers + driven)
   claim if result is some(made) { @makes(made, product_of(drivers), product_of(driven)) } by {
     if result is some(made) { halves_make_train(self, made, drivers, driven) }
@@ -138,6 +140,7 @@ fn Bench.join(self, drivers: List<Teeth>, driven: List<Teeth>) -> Train? {
   stages = List.filled_by(@stage_count, at => Stage { driver: drivers[at], driven: driven[at] })
   if not @has_idler { return Train { stages } }
 
+  proof @drawer.has_a_spare(wheels, @sizes)
   idler = @sizes.first_where(
     teeth => @drawer.can_supply_count(teeth, wheels.count(used => used == teeth) + 1)
   ) else panic("Bench.of saw enough wheels for an idler")

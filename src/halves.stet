@@ -212,6 +212,7 @@ pub fn factorings(product: Int, count: StageCount, sizes: [Teeth]) -> List<List<
   proved require is_rising(sizes)
   claim every way in result { way.size == count and product_of(way) == product }
   claim has_every_factoring(result, product, count, sizes)
+  decreases count
 
   var ways = List<List<Teeth>>()
   if count == 1 {

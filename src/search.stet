@@ -35,6 +35,10 @@ pub spec fn is_served(request: Request, trains: [Train], rival: Train) -> Bool {
 // Each further stage adds at least one wheel, with or without an idler. So the lengths are tried
 // from the simplest up, and one that's left out is never simpler than a train that was found.
 pub fn search(request: Request, most_stages: StageCount, limit: Size = max_products) -> Outcome {
+  // No product overflows. The only recursion is in `factorings`, once for each stage, and in `big`.
+  claim never panics except ["deep recursion"]
+  claim terminates
+
   claim every found in result.trains { request.is_best(found) and found.stages.size <= most_stages }
 
   // Nothing is missed, at the lengths that were searched.

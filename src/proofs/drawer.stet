@@ -55,3 +55,19 @@ pub proof fn Drawer.holds_what_it_covers(self, wheels: [Teeth]) {
     )
   }
 }
+
+pub proof fn Drawer.has_a_spare(self, in_use: [Teeth], sizes: [Teeth]) {
+  require @holds(in_use.size + 1), @has_sizes(sizes)
+  claim any teeth in sizes { @can_spare(teeth, in_use) }
+
+  entries = @owned.entry_list()
+  if @cuttable.size > 0 {
+    prove @can_supply_count(@cuttable.keys()[0], 1)
+  } else if entries.first_where(entry => in_use.count(wheel => wheel == entry.key) < entry.value)
+      is some(spare) {
+    prove @can_spare(spare.key, in_use) and @can_supply_count(spare.key, 1)
+  } else {
+    @counts_each_once(in_use)
+    sum_le(entries, entry => entry.value, entry => in_use.count(wheel => wheel == entry.key))
+  }
+}
