@@ -32,3 +32,41 @@ test "a bad entry is refused" {
 test "any text is either read or refused" (cut: List<Text>, own: List<Text>) {
   _ = problem_with(cut, own)
 }
+
+// With so few sizes, entries often overlap.
+type Small = Int where 1 <= it <= 6
+type Entry { is_cut: Bool, low: Small, extra: Small?, count: Small?, starts_a_list: Bool }
+
+fn Entry.high(self) -> Int { @low + (@extra else 0) }
+
+fn Entry.text(self) -> Text {
+  range = if @extra is none { "{@low}" } else { "{@low}-{@high()}" }
+  if not @is_cut and @count is some(count) { "{range}x{count}" } else { range }
+}
+
+fn lists_of(written: [Entry]) -> List<Text> {
+  var lists = List<Text>()
+  for entry in written {
+    if entry.starts_a_list or lists.is_empty() {
+      lists.push(entry.text())
+    } else {
+      lists[lists.size - 1].add(",{entry.text()}")
+    }
+  }
+
+  lists
+}
+
+test "the drawer has just the wheels that were written" (written: List<Entry>) {
+  drawer = Drawer.parse(
+    lists_of(written.filter(entry => entry.is_cut)),
+    lists_of(written.filter(entry => not entry.is_cut)),
+  )
+
+  for teeth in 1..=13 {
+    mentions = written.filter(entry => entry.low <= teeth <= entry.high())
+    held = mentions.sum(entry => Int(entry.count else 1))
+    expect drawer.can_supply_count(teeth, held)
+    expect drawer.can_supply_count(teeth, held + 1) == mentions.any(entry => entry.is_cut)
+  }
+}

@@ -54,3 +54,36 @@ test "the drift and the period are in days, whatever a turn of the shaft stands 
   text = report(Shortlist(request, [Candidate { train: layout, ratio: layout.ratio() }]))
   expect text.contains("loses 1° in 5.83 days") and text.contains("period about 87.5 days")
 }
+
+type Stages = List<Stage> where 1 <= it.size <= 6
+
+test "the meshes lead from the shaft to the planet, through every wheel" (
+  stages: Stages,
+  idler: drawer.Teeth?,
+) {
+  var place: Text = "on the shaft", places = Set<Text>(), shown = List<(Int, Int)>()
+  for line in meshes(Train { stages, idler }).lines() {
+    (left, some(right)) = line.cut_text("drives") else panic("each line is a mesh")
+    (driver, driver_place) = wheel_and_place(left)
+    (driven, driven_place) = wheel_and_place(right)
+    expect driver_place == place and not places.has(driven_place)
+
+    shown.push((driver, driven))
+    places.add(driven_place)
+    place = driven_place
+  }
+
+  var expected = stages.map(stage => (Int(stage.driver), Int(stage.driven)))
+  if idler is some(teeth) {
+    (driver, driven) = expected.pop() else panic("there's a stage")
+    expected.extend([(driver, Int(teeth)), (Int(teeth), driven)])
+  }
+
+  expect shown == expected and place == "on the planet"
+  expect places.has("(idler)") == (idler is not none)
+}
+
+fn wheel_and_place(text: Str) -> (Int, Text) {
+  (teeth, some(place)) = text.trim().cut(' ') else panic("a wheel has a place")
+  (teeth.to_int() else panic("a wheel has a tooth count"), place.trim())
+}
