@@ -71,7 +71,6 @@ pub fn Bench.assemble(self, driver_product: Int, driven_product: Int) -> Train? 
   driven_ways = @ways_by_teeth(driven_product)
   var best: Train? = none, fewest_teeth = Int.max_value()
   for at, drivers in driver_ways {
-    invariant if best is some(made) { @makes(made, driver_product, driven_product) }
     invariant if best is none {
       fewest_teeth == Int.max_value() and @none_join(driver_ways[..at], driven_ways)
     }

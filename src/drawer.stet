@@ -54,9 +54,6 @@ pub fn Drawer.sizes(self) -> List<Teeth> {
   var sizes = List<Teeth>()
   for teeth in 1..max_teeth + 1 {
     invariant is_rising(sizes) and every size in sizes { size < teeth }
-    invariant every size: Teeth {
-      if size < teeth and @can_supply_count(size, 1) { sizes.has(size) }
-    }
 
     if @can_supply_count(teeth, 1) { sizes.push(teeth) }
   }

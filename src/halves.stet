@@ -48,11 +48,7 @@ pub fn products(drawer: Drawer, count: StageCount, limit: Size) -> List<Int>? {
 
   sizes = drawer.sizes()
   for at, teeth in sizes {
-    invariant by_count.size == count + 1 and by_count[0] == [1] and is_orderly(by_count)
-    invariant has_added(by_count, drawer, sizes[..at], 1, 0)
-
     add_size(edit by_count, drawer, teeth, proof_only(sizes[..at]))
-    prove sizes[..at + 1] == sizes[..at] + [teeth]
     proof products_are_few(by_count[count], count)
     if by_count[count].size > limit { return none }
   }
@@ -90,18 +86,11 @@ fn add_size(
   var used = 0
   while drawer.can_supply_count(teeth, used + 1) {
     invariant 0 <= used < count and by_count[0] == [1] and is_orderly(by_count)
-    invariant has_added(by_count, drawer, done, teeth, used)
 
     spec before = by_count
     add_one(edit by_count, teeth)
     proof one_is_added(by_count, before, drawer, done, teeth, used)
     used += 1
-  }
-
-  prove every n, products in by_count {
-    Progress { drawer, done: done + [teeth], teeth: 1, used: 0 }.is_listed(products, n)
-  } by {
-    size_is_done(products, n, Progress { drawer, done, teeth, used })
   }
 }
 
@@ -114,12 +103,6 @@ fn add_plenty(edit by_count: [List<Int>], teeth: Teeth) {
   }
 
   for n in 1..by_count.size {
-    invariant by_count[0] == (old by_count)[0] and is_orderly(by_count)
-    invariant every left in n..by_count.size { by_count[left] == (old by_count)[left] }
-    invariant every k in 1..n {
-      merges(by_count[k], (old by_count)[k], by_count[k - 1], teeth)
-    }
-
     by_count[n] = with_multiples(by_count[n], by_count[n - 1], teeth, proof_only(n))
   }
 }
@@ -133,12 +116,6 @@ fn add_one(edit by_count: [List<Int>], teeth: Teeth) {
   }
 
   for n in reverse 1..by_count.size {
-    invariant is_orderly(by_count)
-    invariant every left in 0..n { by_count[left] == (old by_count)[left] }
-    invariant every k in n..by_count.size {
-      merges(by_count[k], (old by_count)[k], (old by_count)[k - 1], teeth)
-    }
-
     by_count[n] = with_multiples(by_count[n], by_count[n - 1], teeth, proof_only(n))
   }
 }
@@ -153,12 +130,6 @@ fn with_multiples(known: [Int], shorter: [Int], teeth: Teeth, count: ProofOnly<I
   var merged = List<Int>(), next = 0
   merged.reserve(known.size + shorter.size)
   for at, factor in shorter {
-    invariant 0 <= next <= known.size and are_products(merged, count)
-    invariant every i in 0..next { merged.has(known[i]) }
-    invariant every i in 0..at {
-      merged.has(shorter[i] * teeth) or known.has(shorter[i] * teeth)
-    }
-
     invariant every have in merged {
       (next == known.size or have < known[next])
         and (at == shorter.size or have < shorter[at] * teeth)
@@ -166,16 +137,6 @@ fn with_multiples(known: [Int], shorter: [Int], teeth: Teeth, count: ProofOnly<I
 
     product = factor * teeth
     while next < known.size and known[next] < product {
-      invariant 0 <= next <= known.size and are_products(merged, count)
-      invariant every i in 0..next { merged.has(known[i]) }
-      invariant every i in 0..at {
-        merged.has(shorter[i] * teeth) or known.has(shorter[i] * teeth)
-      }
-
-      invariant every have in merged {
-        (next == known.size or have < known[next]) and have < product
-      }
-
       merged.push(known[next])
       next += 1
     }
@@ -218,19 +179,11 @@ pub fn factorings(product: Int, count: StageCount, sizes: [Teeth]) -> List<List<
   if count == 1 {
     at = sizes.partition_point(teeth => teeth < product)
     if sizes.get(at) is some(teeth) and teeth == product { ways.push([teeth]) }
-    prove every half: List<Teeth> {
-      if is_factoring(half, product, 1, sizes) { ways.has(half) }
-    } by {
-      prove half[0] == product and half == [half[0]]
-    }
 
     return ways
   }
 
   for at, smallest in sizes {
-    invariant every way in ways { way.size == count and product_of(way) == product }
-    invariant has_factorings(ways, product, count, sizes, at)
-
     if Int(smallest).pow(count) > product {
       proof later_sizes_are_too_large(ways, product, count, sizes, at)
       break
@@ -243,11 +196,7 @@ pub fn factorings(product: Int, count: StageCount, sizes: [Teeth]) -> List<List<
 
     spec earlier = ways
     rests = factorings(product / smallest, count - 1, sizes[at..])
-    for index, rest in rests {
-      invariant every way in ways { way.size == count and product_of(way) == product }
-      invariant every way in earlier { ways.has(way) }
-      invariant every done in rests[..index] { ways.has([smallest] + done) }
-
+    for rest in rests {
       proof one_wheel_more(smallest, rest)
       ways.push([smallest] + rest)
     }

@@ -45,6 +45,7 @@ spec fn Options.asks_for(self, request: Request) -> Bool {
 }
 
 fn main() -> u8 {
+  claim never uses report.report except [recommend]
   claim before recommend(request, most_stages) {
     any cli.read<Options>(_, _, _, _, _) returned options {
       options.asks_for(request)

@@ -59,7 +59,6 @@ fn Numeral.shortened(self) -> Numeral {
 
   var digits = @digits, places = @places
   while places > 0 {
-    invariant digits.value() >= 0
     invariant @value().equals(Rational { top: digits.value(), bottom: big.power(10, places) })
 
     shorter = split_off(digits, 1)

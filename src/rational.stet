@@ -54,12 +54,6 @@ pub proof fn equals_keep_distance(a: Rational, b: Rational, other: Rational) {
   require a.bottom > 0, b.bottom > 0, other.bottom > 0, a.equals(b)
   claim a.distance(other).equals(b.distance(other))
   claim other.distance(a).equals(other.distance(b))
-
-  prove (a.top * other.bottom - other.top * a.bottom) * b.bottom
-    == (b.top * other.bottom - other.top * b.bottom) * a.bottom
-
-  scaling_keeps_sign(a.top * other.bottom - other.top * a.bottom, b.bottom)
-  scaling_keeps_sign(b.top * other.bottom - other.top * b.bottom, a.bottom)
 }
 
 pub proof fn scaling_scales_distance(factor: Rational, a: Rational, b: Rational) {
@@ -79,10 +73,7 @@ pub proof fn equals_keep_just_under(a: Rational, b: Rational, like_a: Rational, 
   require a.equals(like_a), b.equals(like_b), a.is_just_under(b)
   claim like_a.is_just_under(like_b)
 
-  order_is_transitive(like_a, a, b)
-  order_is_transitive(like_a, b, like_b)
   order_is_transitive(like_b.less_one_percent(), b.less_one_percent(), a)
-  order_is_transitive(like_b.less_one_percent(), a, like_a)
 }
 
 proof fn scaling_keeps_sign(number: Int, factor: Int) {

@@ -56,7 +56,6 @@ fn verdict(request: Request, entry: Survivor) -> Text {
       and drift.degrees_off(request.target, ratio, span.days()).is_just_under(whole(1))
   }
 
-  proof rational.equals_keep_order(entry.ratio.value(), ratio, wanted)
   span = drift.time_per_degree(request.target, entry.ratio) else return "exact, never drifts"
   proof drift.equal_ratios_drift_alike(request.target, entry.ratio.value(), ratio, span.days())
   way = if entry.ratio.compare(request.target.ratio) > 0 { "gains" } else { "loses" }

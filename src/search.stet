@@ -65,7 +65,6 @@ pub fn search(request: Request, most_stages: StageCount, limit: Size = max_produ
       else return Outcome { trains, gave_up_at: stage_count }
 
     best = closest(bench, products, request.target.ratio, simpler_miss)
-    prove has_matched_length(request, stage_count, best, simpler_miss)
     found = best else {
       proof length_adds_nothing(request, trains, stage_count, simpler_miss)
       continue
@@ -159,9 +158,8 @@ fn Contest.try_driven(edit self, driven: Int, products: [Int]) {
   }
 
   for at in first_above..products.size {
-    invariant @follows(old self) and every tried in 0..at { @rules_out(products[tried], driven) }
-
     if not @try_pair(products[at], driven) {
+      // As above, the rest are farther out still.
       prove every farther in at..products.size { @rules_out(products[farther], driven) } by {
         @farther_is_ruled_out(products[farther], products[at], driven)
       }

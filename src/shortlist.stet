@@ -125,5 +125,14 @@ pub fn Shortlist.new(request: Request, candidates: [Candidate]) -> Shortlist {
     best_is_unbeaten(request, best, other)
   }
 
+  // Whatever beats a survivor came from a candidate. Saying so keeps the proof quick.
+  prove every survivor in survivors {
+    if any other in survivors { beats(other, survivor) } {
+      any other in candidates {
+        request.recheck(other) is some(rival) and beats(rival, survivor)
+      }
+    }
+  }
+
   Shortlist { request, entries: unbeaten(survivors), rejected: candidates.size - survivors.size }
 }

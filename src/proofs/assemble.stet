@@ -13,7 +13,6 @@ proof fn halves_make_train(bench: Bench, train: Train, drivers: [Teeth], driven:
 
   products_agree(train.stages)
   prove train.drivers() == drivers and train.driven() == driven
-  if train.idler is some(idler) { bench.drawer.covers_one_more(drivers + driven, idler) }
 }
 
 // Any train's halves can be put in rising order, and that's how `factorings` finds them.
@@ -45,7 +44,5 @@ proof fn products_agree(stages: [Stage]) {
   if stages.size > 0 {
     last = stages.size - 1
     products_agree(stages[..last])
-    prove stages.map(stage => stage.driver)[..last] == stages[..last].map(stage => stage.driver)
-    prove stages.map(stage => stage.driven)[..last] == stages[..last].map(stage => stage.driven)
   }
 }

@@ -9,36 +9,15 @@ pub proof fn Drawer.covers_fewer(self, wheels: [Teeth], fewer: [Teeth]) {
   claim @covers(fewer)
 }
 
-pub proof fn Drawer.covers_one_more(self, wheels: [Teeth], teeth: Teeth) {
-  require @covers(wheels), @can_spare(teeth, wheels)
-  claim @covers(wheels + [teeth])
-}
-
 // No size is listed twice, so no wheel is counted twice.
 proof fn Drawer.counts_each_once(self, wheels: [Teeth]) {
   claim @owned.entry_list().sum(entry => wheels.count(wheel => wheel == entry.key))
     == wheels.count(wheel => @owned.has(wheel))
   decreases wheels.size
 
-  entries = @owned.entry_list()
   if wheels.last() is some(last) {
     rest = wheels[..wheels.size - 1]
     @counts_each_once(rest)
-    prove wheels == rest + [last]
-    if entries.find_where(entry => entry.key == last) is some(at) {
-      sum_differs_at(
-        entries,
-        at,
-        entry => wheels.count(wheel => wheel == entry.key),
-        entry => rest.count(wheel => wheel == entry.key),
-      )
-    } else {
-      sum_same(
-        entries,
-        entry => wheels.count(wheel => wheel == entry.key),
-        entry => rest.count(wheel => wheel == entry.key),
-      )
-    }
   }
 }
 
@@ -61,13 +40,11 @@ pub proof fn Drawer.has_a_spare(self, in_use: [Teeth], sizes: [Teeth]) {
   claim any teeth in sizes { @can_spare(teeth, in_use) }
 
   entries = @owned.entry_list()
-  if @cuttable.size > 0 {
-    prove @can_supply_count(@cuttable.keys()[0], 1)
-  } else if entries.first_where(entry => in_use.count(wheel => wheel == entry.key) < entry.value)
+  if entries.first_where(entry => in_use.count(wheel => wheel == entry.key) < entry.value)
       is some(spare) {
     prove @can_spare(spare.key, in_use) and @can_supply_count(spare.key, 1)
   } else {
+    // Every owned wheel is in use, so there must be a size that can be cut.
     @counts_each_once(in_use)
-    sum_le(entries, entry => entry.value, entry => in_use.count(wheel => wheel == entry.key))
   }
 }

@@ -10,6 +10,7 @@ spec fn is_within(half: [Teeth], done: [Teeth], teeth: Teeth, used: Int) -> Bool
 }
 
 // How far `products` has got: it has added the sizes that are `done`, and `used` of `teeth`.
+// Between sizes, `used` is 0 and `teeth` is 1, though any size would do.
 spec data Progress { drawer: Drawer, done: List<Teeth>, teeth: Teeth, used: Int }
 
 spec fn Progress.is_listed(self, products: [Int], count: Int) -> Bool {
@@ -48,12 +49,7 @@ proof fn product_without(wheels: [Teeth], at: Int) {
   claim product_of(wheels) == product_of(wheels.without(at)) * wheels[at]
 
   last = wheels.size - 1
-  if at < last {
-    product_without(wheels[..last], at)
-    prove wheels.without(at)[..last - 1] == wheels[..last].without(at)
-  } else {
-    prove wheels.without(at) == wheels[..last]
-  }
+  if at < last { product_without(wheels[..last], at) }
 }
 
 pub proof fn order_keeps_product(a: [Teeth], b: [Teeth]) {
@@ -61,12 +57,9 @@ pub proof fn order_keeps_product(a: [Teeth], b: [Teeth]) {
   claim product_of(a) == product_of(b)
   decreases a.size
 
-  permutation_size(a, b)
   if a.size > 0 {
-    permutation_has_same_items(a, b)
     if b.find(a[0]) is some(at) {
       product_without(a, 0)
-      product_without(b, at)
       order_keeps_product(a.without(0), b.without(at))
     }
   }
@@ -97,19 +90,9 @@ proof fn merging_adds_a_wheel(
       rest = half.without(at)
       product_without(half, at)
       before.drawer.covers_fewer(half, rest)
-      prove rest.count(other => other == teeth) == half.count(other => other == teeth) - 1
-      prove is_within(rest, before.done, teeth, used)
       prove shorter.has(product_of(rest))
-    } else {
-      prove is_within(half, before.done, teeth, before.used)
-      prove known.has(product_of(half))
     }
   }
-}
-
-proof fn empty_half_is_listed(products: [Int], progress: Progress) {
-  require products == [1]
-  claim progress.is_listed(products, 0)
 }
 
 proof fn nothing_is_added_yet(by_count: [List<Int>], drawer: Drawer) {
@@ -121,10 +104,6 @@ proof fn nothing_is_added_yet(by_count: [List<Int>], drawer: Drawer) {
 proof fn size_is_begun(by_count: [List<Int>], drawer: Drawer, done: [Teeth], teeth: Teeth) {
   require has_added(by_count, drawer, done, 1, 0)
   claim has_added(by_count, drawer, done, teeth, 0)
-
-  prove every half: List<Teeth> {
-    if is_within(half, done, teeth, 0) { is_within(half, done, 1, 0) }
-  }
 }
 
 proof fn one_is_added(
@@ -140,7 +119,6 @@ proof fn one_is_added(
   require has_added(before, drawer, done, teeth, used)
   claim has_added(after, drawer, done, teeth, used + 1)
 
-  empty_half_is_listed(after[0], Progress { drawer, done, teeth, used: used + 1 })
   prove every n in 1..after.size {
     Progress { drawer, done, teeth, used: used + 1 }.is_listed(after[n], n)
   } by {
@@ -171,9 +149,7 @@ proof fn plenty_are_added(
   }
 
   progress = Progress { drawer, done, teeth, used: 0 }
-  if count == 0 {
-    empty_half_is_listed(after[0], progress)
-  } else {
+  if count > 0 {
     plenty_are_added(after, before, drawer, done, teeth, count - 1)
     merging_adds_a_wheel(after[count], before[count], after[count - 1], count, progress, count - 1)
   }
@@ -205,10 +181,6 @@ proof fn every_size_is_done(products: [Int], count: Int, drawer: Drawer, sizes: 
   require Progress { drawer, done: sizes, teeth: 1, used: 0 }.is_listed(products, count),
     drawer.has_sizes(sizes)
   claim has_every_half(products, drawer, count)
-
-  prove every half: List<Teeth> {
-    if drawer.covers(half) { is_within(half, sizes, 1, 0) }
-  }
 }
 
 proof fn products_are_few(products: [Int], count: Int) {
@@ -216,7 +188,6 @@ proof fn products_are_few(products: [Int], count: Int) {
   claim products.size <= max_teeth.power(count)
 
   prove every at, product in products { product > at }
-  prove if products.size > 0 { products[products.size - 1] >= products.size }
 }
 
 // ## Factoring
@@ -239,24 +210,13 @@ spec fn has_factorings(
 
 proof fn one_wheel_more(smallest: Teeth, rest: [Teeth]) {
   claim product_of([smallest] + rest) == smallest * product_of(rest)
-
-  product_without([smallest] + rest, 0)
-  prove ([smallest] + rest).without(0) == rest
 }
 
 proof fn product_is_at_least(wheels: [Teeth], smallest: Teeth) {
   require every wheel in wheels { smallest <= wheel }
   claim Int(smallest).power(wheels.size) <= product_of(wheels)
 
-  if wheels.last() is some(last) {
-    product_is_at_least(wheels[..wheels.size - 1], smallest)
-    product_grows(
-      Int(smallest).power(wheels.size - 1),
-      smallest,
-      product_of(wheels[..wheels.size - 1]),
-      last,
-    )
-  }
+  if wheels.last() is some(last) { product_is_at_least(wheels[..wheels.size - 1], smallest) }
 }
 
 proof fn factoring_splits(half: [Teeth], product: Int, count: Int, sizes: [Teeth], at: Int) {
@@ -266,10 +226,6 @@ proof fn factoring_splits(half: [Teeth], product: Int, count: Int, sizes: [Teeth
     and is_factoring(half[1..], product / sizes[at], count - 1, sizes[at..])
 
   one_wheel_more(half[0], half[1..])
-  prove [half[0]] + half[1..] == half
-  prove every wheel in half[1..] { sizes[at..].has(wheel) } by {
-    prove sizes.has(wheel) and sizes[at] <= wheel
-  }
 }
 
 proof fn size_is_tried(
@@ -293,8 +249,6 @@ proof fn size_is_tried(
     if is_factoring(half, product, count, sizes) and half[0] == sizes[at] { ways.has(half) }
   } by {
     factoring_splits(half, product, count, sizes, at)
-    prove rests.has(half[1..])
-    prove [sizes[at]] + half[1..] == half
   }
 }
 

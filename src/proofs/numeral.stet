@@ -6,7 +6,6 @@ proof fn whole_number_is_spelled(number: Int) {
 
   decimal_without_commas(number)
   decimal_back(number)
-  prove decimal_with_commas(number).find('.') is none
 }
 
 proof fn places_are_spelled(whole: Int, rest: Int, places: Int) {
@@ -54,8 +53,5 @@ proof fn joined_digits(a: [u8], b: [u8]) {
   claim value_of_digits(a + b, 10)
     == value_of_digits(a, 10) * big.power(10, b.size) + value_of_digits(b, 10)
 
-  if b.size > 0 {
-    joined_digits(a, b[..b.size - 1])
-    prove (a + b)[..a.size + b.size - 1] == a + b[..b.size - 1]
-  }
+  if b.size > 0 { joined_digits(a, b[..b.size - 1]) }
 }

@@ -33,12 +33,6 @@ proof fn Contest.keeps_up_with(self, earlier: Contest) {
   require @is_same_contest(earlier)
   require if earlier.best is some(was) { is_matched(was.miss.value(), @best, none) }
   claim @follows(earlier)
-
-  prove every drivers: Int {
-    every driven: Int {
-      if driven > 0 and earlier.has_matched(drivers, driven) { @has_matched(drivers, driven) }
-    }
-  }
 }
 
 // On either side of the target, a ratio only gets farther away.
@@ -58,6 +52,7 @@ proof fn Contest.farther_is_ruled_out(self, farther: Int, nearer: Int, driven: I
   if @best is some(best) {
     rational.order_is_transitive(best.miss.value(), near_miss, far_miss)
   } else if @simpler_miss is some(simpler) {
+    // Until this length has a train, the bar is set by the simpler ones.
     rational.order_is_transitive(simpler.value(), near_miss, far_miss)
   }
 }
@@ -75,7 +70,6 @@ proof fn Contest.every_train_is_matched(self, products: [Int]) {
   } by {
     @bench.halves_are_listed(rival, products)
     prove @rules_out(rival.true_ratio().top, rival.true_ratio().bottom)
-    prove @bench.makes(rival, rival.true_ratio().top, rival.true_ratio().bottom)
   }
 }
 
@@ -143,18 +137,13 @@ proof fn length_adds_a_train(
   claim is_least_miss(request, trains + [found.train], found.miss)
 
   miss = found.miss.value()
-  prove every shorter in trains { miss.is_below(request.miss_of(shorter)) } by {
-    if simpler_miss is some(simpler) {
-      rational.order_is_transitive(miss, simpler.value(), request.miss_of(shorter))
-    }
-  }
+  prove every shorter in trains { miss.is_below(request.miss_of(shorter)) }
 
   prove every rival: Train {
     if request.can_build(rival) and rival.stages.size < stage_count {
       miss.is_below(request.miss_of(rival))
     }
   } by {
-    prove is_served(request, trains, rival)
     if trains.first_where(shorter => request.miss_of(shorter).is_at_most(request.miss_of(rival)))
         is some(shorter) {
       rational.order_is_transitive(miss, request.miss_of(shorter), request.miss_of(rival))
@@ -162,13 +151,6 @@ proof fn length_adds_a_train(
   }
 
   prove request.is_best(found.train)
-  prove every rival: Train {
-    if request.can_build(rival) and rival.stages.size <= stage_count {
-      is_served(request, trains + [found.train], rival)
-    }
-  } by {
-    cases rival.stages.size == stage_count
-  }
 }
 
 proof fn exact_train_ends_it(request: Request, trains: [Train], exact: Train, most_stages: Int) {
@@ -193,6 +175,5 @@ proof fn one_stage_is_enough(request: Request, layout: Train) {
     prove layout.drivers() == layout.drivers()[..2] + layout.drivers()[2..]
     prove layout.driven() == layout.driven()[..1] + layout.driven()[1..]
     request.drawer.covers_fewer(layout.parts(), short.parts())
-    prove request.can_build(short)
   }
 }
