@@ -88,6 +88,9 @@ fn recommend(request: Request, most_stages: StageCount) -> u8 {
       and Console.print(text.trim_end()) called
   }
 
+  // That can only be a ratio that Python changed as it reduced it.
+  claim if result == failed_recheck { has_changed_a_ratio() }
+
   outcome = search.search(request, most_stages)
   if outcome.trains.is_empty() {
     return complain(
@@ -113,9 +116,15 @@ fn recommend(request: Request, most_stages: StageCount) -> u8 {
   0
 }
 
+spec fn has_changed_a_ratio() -> Bool {
+  any Exact.lowest_terms(ratio) returned reduced { not reduced.value().equals(ratio.value()) }
+}
+
 fn with_reduced_ratios(trains: [Train]) -> List<Candidate> {
   claim result.size == trains.size
   claim every at, found in trains { result[at].train == found }
+  claim has_changed_a_ratio()
+    or every candidate in result { candidate.ratio.value().equals(candidate.train.true_ratio()) }
 
   trains.map(found => Candidate { train: found, ratio: Exact.lowest_terms(found.ratio()) })
 }

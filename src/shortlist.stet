@@ -87,9 +87,8 @@ fn survivors_of(request: Request, candidates: [Candidate]) -> List<Survivor> {
     if request.recheck(candidate) is some(survivor) { result.has(survivor) }
   }
 
-  claim if result.size == candidates.size {
-    every candidate in candidates { request.recheck(candidate) is not none }
-  }
+  claim (result.size == candidates.size)
+    == every candidate in candidates { request.recheck(candidate) is not none }
 
   candidates.filter_map(candidate => request.recheck(candidate))
 }
@@ -110,6 +109,9 @@ pub fn Shortlist.new(request: Request, candidates: [Candidate]) -> Shortlist {
   claim every entry in result.entries {
     any candidate in candidates { candidate.train == entry.train }
   }
+
+  claim (result.rejected == 0)
+    == every candidate in candidates { request.allows(candidate.train, candidate.ratio) }
 
   // A train that's the best of its length is listed, unless something failed its recheck.
   claim every candidate in candidates {
