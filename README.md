@@ -50,29 +50,45 @@ with 3 if a result failed its recheck, which would be a bug.
 Python's `fractions` makes the exact target and reduces the ratios (src/exact.py). The search lists
 the tooth products of half trains (src/halves.stet), finds the driving halves nearest to each driven
 half (src/search.stet), and joins them (src/assemble.stet). Each result is rechecked from scratch
-(src/recheck.stet), and the survivors are ranked (src/shortlist.stet).
+(src/recheck.stet), and the survivors are ranked (src/shortlist.stet). The longer proofs are in
+src/proofs/.
 
 ## What's proved, and what isn't
 
-These rules are **checked on every run, and the check is proved right,** whatever the search or
-Python's reducing returns:
+These are **proved,** for every drawer, target and direction:
 
-- No listed train uses a wheel more often than the drawer can supply it, counting the idler.
-- Every listed train turns the planet the way that was asked.
-- Its ratio is the one that its wheels give, and its miss is zero only if that equals the target.
-  The arithmetic is on integers of any size, so overflow can't pass for a match.
-- The target is the shaft's period over the planet's, as Python read them.
+- No listed train uses a wheel more often than the drawer can supply it, counting the idler, and
+  every one turns the planet the way that was asked.
+- A listed train is more accurate than every simpler one that the drawer allows, and at least as
+  accurate as any with as many wheels. The simplest comes first.
+- Nothing is missed. For any train of a length that was searched, one is listed that's as simple and
+  as accurate.
+- If the wheels can make a train at all, one is listed. The search always ends, and never overflows.
+- A train is called exact just when its wheels give the target. Otherwise the line rightly says
+  whether the planet gains or loses, and after the time that's printed, in days or years and with
+  its rounding, the planet is at most 1° out and more than 0.99°. That's for the periods as entered,
+  and a year of 365.25 days.
 
-These are **proved:**
+Python isn't proved. So its answers are **checked on every run, and the check is proved right:**
 
-- No train is listed if another sound one that the search found is both simpler and more accurate.
-  One is only dropped for another that has no more wheels and is no less accurate.
-- The time to drift a degree is worked out exactly from the miss, before it's rounded for printing.
+- Each period is the number that was typed, and the target is the shaft's over the planet's. If not,
+  nothing is listed.
+- The ratio beside a train is the one that its wheels give. If not, that train is left out, which is
+  the one exception to "nothing is missed" and "one is listed" above.
 
-These are **only tested:**
+Either failure exits with 3. The same recheck goes over each train's wheels and direction again.
 
-- That the search finds the best train of each length, so that none that it missed is simpler and
-  more accurate. It's compared with brute force on small drawers, up to six stages.
-- Reading the options and the periods, and that Python's ratios are in lowest terms.
-- The printed text, with its order, meshes, idlers and rounding. A script reads it back as a builder
-  would, and works each train out again.
+The proofs start from the drawer as it was read, and end at the report's text, apart from its lines
+of meshes. Outside the search, they don't rule out a crash. These are **only tested:**
+
+- Reading the options, the lists of wheels after `--cut` and `--own`, and which periods are accepted.
+- The lines that show which wheel meshes with which, and so that the idler is shown. They're read
+  back for generated trains, and a script follows the built program's from the shaft to the planet.
+- That the fewest teeth win between equals, which is compared with brute force up to three stages.
+- That the search only stops early past ten million half trains, and says so when it does.
+- That Python's ratios are in lowest terms, the digits of a printed ratio, and the "period about"
+  figure.
+
+test/read_back.py also works out the best trains for itself, for small drawers of up to six stages
+and for wide ranges such as `--cut 12-120`. slow/widest_range.py does that for `--cut 8-200`, and is
+run by hand, since it takes most of a minute.
