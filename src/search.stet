@@ -145,10 +145,12 @@ fn Contest.try_driven(edit self, driven: Int, products: [Int]) {
 
   first_above = first_above_ideal(@target, driven, products)
   for at in reverse 0..first_above {
+    // All the halves between this one and the ideal have been dealt with.
     invariant @follows(old self)
       and every tried in at..first_above { @rules_out(products[tried], driven) }
 
     if not @try_pair(products[at], driven) {
+      // The rest are farther out still.
       prove every farther in 0..at { @rules_out(products[farther], driven) } by {
         @farther_is_ruled_out(products[farther], products[at], driven)
       }
@@ -159,8 +161,8 @@ fn Contest.try_driven(edit self, driven: Int, products: [Int]) {
 
   for at in first_above..products.size {
     if not @try_pair(products[at], driven) {
-      // As above, the rest are farther out still.
       prove every farther in at..products.size { @rules_out(products[farther], driven) } by {
+        // As above, the rest are farther out still.
         @farther_is_ruled_out(products[farther], products[at], driven)
       }
 

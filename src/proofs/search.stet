@@ -50,6 +50,7 @@ proof fn Contest.farther_is_ruled_out(self, farther: Int, nearer: Int, driven: I
   far_miss = pair(farther, driven).distance(@target.value())
   prove near_miss.is_at_most(far_miss)
   if @best is some(best) {
+    // The best train is no farther out than `nearer`, and so than `farther`.
     rational.order_is_transitive(best.miss.value(), near_miss, far_miss)
   } else if @simpler_miss is some(simpler) {
     // Until this length has a train, the bar is set by the simpler ones.
