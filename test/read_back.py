@@ -32,12 +32,12 @@ def follow(entry):
     return wheels, turns
 
 
-def read_shortlist(planet, shaft, opposite, options, supply):
+def read_shortlist(planet, shaft, opposite, options, supply, seconds=None):
     """Checks each printed train, and returns its count of wheels and its miss."""
     command = [os.environ["PROGRAM"], "--planet", planet, "--shaft", shaft, *options]
     command += ["--opposite"] * opposite
     print(*command[1:])
-    output = subprocess.run(command, check=True, capture_output=True, encoding="utf-8").stdout
+    output = subprocess.check_output(command, encoding="utf-8", timeout=seconds)
 
     target = Fraction(shaft) / Fraction(planet)
     shortlist = []

@@ -1,0 +1,39 @@
+#!/usr/bin/env python3
+"""Runs drawers in which one tooth product can be made in very many ways. None may take long."""
+from collections import Counter
+
+from read_back import PLENTY, follow, read_shortlist
+
+SECONDS = 30  # Each run takes a few at most, which leaves room for a slow machine.
+
+
+def easy_sizes(low, high, largest_prime):
+    """The tooth counts with only small factors, which a dividing head can index."""
+
+    def is_easy(teeth):
+        for factor in range(2, largest_prime + 1):
+            while teeth % factor == 0:
+                teeth //= factor
+        return teeth == 1
+
+    return list(filter(is_easy, range(low, high + 1)))
+
+
+def run_in_time(planet, shaft, sizes, held):
+    """Returns the longest train's wheels and its miss."""
+    option, count = ("--cut", "") if held == PLENTY else ("--own", f"x{held}")
+    options = ["--stages", "6", option, ",".join(f"{teeth}{count}" for teeth in sizes)]
+    supply = Counter({teeth: held for teeth in sizes})
+    shortlist, output = read_shortlist(planet, shaft, False, options, supply, SECONDS)
+    wheels, _ = follow(output.split("\n\n")[-2])
+    return wheels, shortlist[-1][1]
+
+
+def month_from_a_minute_shaft():
+    """A great many trains are exact, and this one has the fewest teeth."""
+    wheels, miss = run_in_time("30", "1/1440", easy_sizes(24, 200, 19), PLENTY)
+    assert miss == 0 and wheels == [24, 128, 24, 144, 24, 144, 24, 144, 24, 144, 24, 150]
+
+
+if __name__ == "__main__":
+    month_from_a_minute_shaft()
