@@ -1,5 +1,7 @@
 #!/usr/bin/env python3
 """Runs drawers in which one tooth product can be made in very many ways. None may take long."""
+import math
+import random
 from collections import Counter
 
 from read_back import PLENTY, follow, read_shortlist
@@ -35,5 +37,24 @@ def month_from_a_minute_shaft():
     assert miss == 0 and wheels == [24, 128, 24, 144, 24, 144, 24, 144, 24, 144, 24, 150]
 
 
+def five_stage_reach(sizes, held):
+    wheels = sorted(sizes * held)
+    return math.prod(wheels[-5:]) // math.prod(wheels[:5])
+
+
+def round_ratios():
+    """Only six stages reach these, and many trains tie, whether they're exact or a hair off."""
+    rng = random.Random(3)
+    for held in [1, 2, 3, PLENTY] * 2:
+        low, high = rng.choice([12, 16, 20, 24]), rng.choice([160, 180, 200])
+        sizes = easy_sizes(low, high, rng.choice([13, 19]))
+        reach = five_stage_reach(sizes, held)
+        ratio = rng.choice(easy_sizes(reach + 1, reach * 5 // 4, 5))
+        periods = [f"{ratio}{rng.choice(['', '.000000001'])}", "1"]
+        rng.shuffle(periods)
+        run_in_time(*periods, sizes, held)
+
+
 if __name__ == "__main__":
+    round_ratios()
     month_from_a_minute_shaft()
