@@ -148,6 +148,33 @@ fn with_multiples(known: [Int], shorter: [Int], teeth: Teeth, count: ProofOnly<I
   merged
 }
 
+// No `count` wheels with this product have fewer teeth between them, whatever the drawer holds.
+pub fn least_teeth(product: Int, count: StageCount) -> Int {
+  claim count <= result <= count * max_teeth
+
+  var low: Int = count, high = count * max_teeth
+  while low < high {
+    middle = (low + high) / 2
+    if largest_product(middle, count) < product { low = middle + 1 } else { high = middle }
+  }
+
+  low
+}
+
+// Teeth multiply to the most when they're shared out evenly.
+fn largest_product(teeth: Int, count: StageCount) -> Int {
+  proved require count <= teeth < count * max_teeth
+
+  var product = 1
+  for wheel in 0..count {
+    invariant 1 <= product <= max_teeth.power(wheel)
+
+    product *= Teeth((teeth + wheel) / count)
+  }
+
+  product
+}
+
 pub spec fn is_factoring(half: [Teeth], product: Int, count: Int, sizes: [Teeth]) -> Bool {
   half.size == count
     and product_of(half) == product

@@ -21,3 +21,26 @@ test "every factoring is found, once" {
   expect factorings(24, 3, [2, 3, 4, 6]) == [[2, 2, 6], [2, 3, 4]]
   expect factorings(35, 2, [2, 5]) == []
 }
+
+test "the least teeth for a product are those of wheels that are nearly alike" {
+  expect least_teeth(36, 2) == 6 + 6 and least_teeth(37, 2) == 6 + 7
+  expect least_teeth(1, max_stages) == max_stages
+  expect least_teeth(1_000_000_000_000_000_000, max_stages) == max_stages * 1000
+}
+
+type Half = List<Teeth> where 1 <= it.size <= max_stages
+
+fn least_teeth_for(half: [Teeth]) -> Int {
+  var product = 1
+  for teeth in half { product *= teeth }
+  least_teeth(product, half.size)
+}
+
+test "no half has fewer teeth than the least for its product" (half: Half) {
+  expect least_teeth_for(half) <= half.sum(teeth => Int(teeth))
+}
+
+test "a half whose wheels are within a tooth of each other has just the least" (half: Half) {
+  even = half.map(teeth => Teeth(max(half[0] - teeth % 2, 1)))
+  expect least_teeth_for(even) == even.sum(teeth => Int(teeth))
+}

@@ -198,6 +198,7 @@ fn Contest.try_pair(edit self, drivers: Int, driven: Int) -> Bool {
 
   miss = Fraction(drivers, driven).distance(@target)
   if not @is_in_reach(miss) { return false }
+  if @would_lose_tie(drivers, driven, miss) { return true }
 
   assembled = @bench.assemble(drivers, driven) else return true
   found = Found { train: assembled, miss }
@@ -210,6 +211,19 @@ fn Contest.try_pair(edit self, drivers: Int, driven: Int) -> Bool {
 fn Contest.is_in_reach(self, miss: Fraction) -> Bool {
   if @best is some(best) { return miss.compare(best.miss) <= 0 }
   if @simpler_miss is some(simpler) { miss.compare(simpler) < 0 } else { true }
+}
+
+// Whether the pair only equals the best train's miss, and can't have fewer teeth. Thousands of
+// pairs may tie for a round ratio, and assembling them all would take minutes.
+fn Contest.would_lose_tie(self, drivers: Int, driven: Int, miss: Fraction) -> Bool {
+  claim if result { is_matched(miss.value(), @best, none) }
+
+  best = @best else return false
+  if miss.compare(best.miss) != 0 { return false }
+
+  count = @bench.stage_count
+  least = halves.least_teeth(drivers, count) + halves.least_teeth(driven, count)
+  least >= best.train.total_teeth()
 }
 
 fn is_better(a: Found, b: Found) -> Bool {

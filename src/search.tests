@@ -22,6 +22,11 @@ test "the classic benchmark of 1/6.931 from wheels of 12 to 60 has its known ans
   expect wheels_for(Fraction(1000, 6931), :same, ["12-60"], [])[1] == [16, 43, 19, 49]
 }
 
+test "a tie that's met later still wins if it has one tooth fewer" {
+  // 10 * 10 over 11 * 35 comes first, with 66 teeth.
+  expect wheels_for(Fraction(20, 77), :same, ["10-40"], [])[1] == [10, 21, 12, 22]
+}
+
 test "a single wheel isn't meshed with itself" {
   expect wheels_for(Fraction(1, 1), :opposite, [], ["40,41"]) == [[40, 41]]
   expect wheels_for(Fraction(1, 1), :same, [], ["40,41"]) == []
