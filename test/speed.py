@@ -37,6 +37,11 @@ def month_from_a_minute_shaft():
     assert miss == 0 and wheels == [24, 128, 24, 144, 24, 144, 24, 144, 24, 144, 24, 150]
 
 
+def precession_from_a_minute_shaft():
+    wheels, _ = run_in_time("9413223", "1/1440", easy_sizes(12, 1000, 13), 2)
+    assert len(wheels) == 12
+
+
 def five_stage_reach(sizes, held):
     wheels = sorted(sizes * held)
     return math.prod(wheels[-5:]) // math.prod(wheels[:5])
@@ -58,3 +63,4 @@ def round_ratios():
 if __name__ == "__main__":
     round_ratios()
     month_from_a_minute_shaft()
+    precession_from_a_minute_shaft()
