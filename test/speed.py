@@ -60,7 +60,19 @@ def round_ratios():
         run_in_time(*periods, sizes, held)
 
 
+def steep_ratios():
+    """These take the largest wheels, whose products have very many small factors."""
+    rng = random.Random(4)
+    for held in [1, 2, 3, PLENTY]:
+        sizes = easy_sizes(rng.choice([10, 12, 16]), rng.choice([900, 1000]), rng.choice([11, 13]))
+        reach = five_stage_reach(sizes, held)
+        periods = [f"{rng.randrange(reach * 2, reach * 12)}.{rng.randrange(1000)}", "1"]
+        rng.shuffle(periods)
+        run_in_time(*periods, sizes, held)
+
+
 if __name__ == "__main__":
     round_ratios()
+    steep_ratios()
     month_from_a_minute_shaft()
     precession_from_a_minute_shaft()
