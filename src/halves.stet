@@ -210,6 +210,12 @@ pub fn factorings(product: Int, count: StageCount, sizes: [Teeth]) -> List<List<
     return ways
   }
 
+  // Without this, most of the time would go on ways that begin with wheels that are too small.
+  if sizes.last() is some(largest) and Int(largest).pow(count) < product {
+    proof all_sizes_are_too_small(ways, product, count, sizes)
+    return ways
+  }
+
   for at, smallest in sizes {
     if Int(smallest).pow(count) > product {
       proof later_sizes_are_too_large(ways, product, count, sizes, at)

@@ -219,6 +219,13 @@ proof fn product_is_at_least(wheels: [Teeth], smallest: Teeth) {
   if wheels.last() is some(last) { product_is_at_least(wheels[..wheels.size - 1], smallest) }
 }
 
+proof fn product_is_at_most(wheels: [Teeth], largest: Teeth) {
+  require every wheel in wheels { wheel <= largest }
+  claim product_of(wheels) <= Int(largest).power(wheels.size)
+
+  if wheels.last() is some(last) { product_is_at_most(wheels[..wheels.size - 1], largest) }
+}
+
 proof fn factoring_splits(half: [Teeth], product: Int, count: Int, sizes: [Teeth], at: Int) {
   require is_factoring(half, product, count, sizes), is_rising(sizes), count > 0
   require 0 <= at < sizes.size, half[0] == sizes[at]
@@ -267,5 +274,15 @@ proof fn later_sizes_are_too_large(
     if is_factoring(half, product, count, sizes) { sizes[..at].has(half[0]) }
   } by {
     if sizes[at] <= half[0] { product_is_at_least(half, sizes[at]) }
+  }
+}
+
+proof fn all_sizes_are_too_small(ways: [List<Teeth>], product: Int, count: Int, sizes: [Teeth]) {
+  require is_rising(sizes), count > 0, sizes.size > 0
+  require Int(sizes[sizes.size - 1]).power(count) < product
+  claim has_every_factoring(ways, product, count, sizes)
+
+  prove every half: List<Teeth> { not is_factoring(half, product, count, sizes) } by {
+    if is_factoring(half, product, count, sizes) { product_is_at_most(half, sizes[sizes.size - 1]) }
   }
 }
