@@ -8,6 +8,10 @@
   makes a train less simple.
 - Which way is "the right way"? It's taken to be the way the shaft turns, unless the builder asks
   for the opposite.
+- Should there be a smallest wheel? Any count from 1 is taken, so `--own 2x48` is read as 48 wheels of
+  two teeth, and they may be recommended.
+- Should a target that's out of the wheels' reach get a warning? For now the nearest trains are
+  listed, and only their drift times show that they're useless.
 
 ## Rules that must always hold
 1. I'm never told to use a wheel more often than I can cut it or have it, and that counts the idler.
@@ -30,3 +34,4 @@
 - A drift time is rounded down, to three significant digits or a whole number. A year is 365.25 days.
 - A search that stops early for its size still exits with 0, since what it lists is right.
 - If there are no wheels that come near the target, the nearest trains are listed all the same.
+- If `--planet`, `--shaft` or `--stages` is given twice, the last one counts.

@@ -39,8 +39,9 @@ A train is **simpler** if it has fewer wheels, counting its idler. A longer trai
 it's more accurate than all the shorter ones. Between equals, the one with the fewest teeth wins.
 Nothing checks that the wheels clear each other's arbors, or that a steep mesh will run well.
 
-If a length has over ten million half trains with different tooth products, the search stops before it and says
-so. That keeps a run to a few seconds as a rule. `--cut 8-200` reaches four stages.
+If a length has over ten million half trains with different tooth products, the search stops before
+it and says so. That keeps a run to a few seconds as a rule. `--cut 8-200` reaches four stages. The
+slowest drawer known takes up to half a minute: dozens of single wheels, all prime, for a ratio of 1.
 
 It exits with 1 if there are too few wheels for any train, with 2 for a mistake in the options, and
 with 3 if a result failed its recheck, which would be a bug.
@@ -73,19 +74,24 @@ Python isn't proved. So its answers are **checked on every run, and the check is
 
 - Each period is the number that was typed, and the target is the shaft's over the planet's. If not,
   nothing is listed.
-- The ratio beside a train is the one that its wheels give. If not, that train is left out, which is
-  the one exception to "nothing is missed" and "one is listed" above.
+- The ratio beside a train is the one that its wheels give. If not, that train is left out.
 
-Either failure exits with 3. The same recheck goes over each train's wheels and direction again.
+Either failure exits with 3, and is an exception to "nothing is missed" and "one is listed" above.
+The same recheck goes over each train's wheels and direction again.
 
-The proofs start from the drawer as it was read, and end at the report's text, apart from its lines
-of meshes. Outside the search, they don't rule out a crash. These are **only tested:**
+The proofs start once the drawer and the periods have been read, and end at each train's count of
+wheels, drift and ratio in the report. Outside the search, they don't rule out a crash. These are
+**only tested:**
 
-- Reading the options, the lists of wheels after `--cut` and `--own`, and which periods are accepted.
-- The lines that show which wheel meshes with which, and so that the idler is shown. They're read
-  back for generated trains, and a script follows the built program's from the shaft to the planet.
+- Reading the options and the lists of wheels after `--cut` and `--own`, that valid ones go on to a
+  search, and the code that the command exits with.
+- The "Target" line, with its words for the direction.
+- The lines that give each wheel's teeth and what it meshes with, and so that the idler is shown.
+  They're read back for generated trains, and a script follows the built program's from the shaft
+  to the planet.
 - That the fewest teeth win between equals, which is compared with brute force up to three stages.
 - That the search only stops early past ten million half trains, and says so when it does.
+- How long a search takes. test/speed.py times round and very steep ratios, which are hard cases.
 - That Python's ratios are in lowest terms, the digits of a printed ratio, and the "period about"
   figure.
 
