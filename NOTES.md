@@ -1,17 +1,10 @@
 # Notes
 
 ## Open questions
-- Does "another train" mean any that the drawer allows, or just those that the search met? It's
-  taken to mean any. Trains with more stages than were searched have more wheels, so they're never
-  simpler than one on the list.
-- Is an idler one of the builder's wheels? It's taken to be: it has to come from the drawer, and it
-  makes a train less simple.
-- Which way is "the right way"? It's taken to be the way the shaft turns, unless the builder asks
-  for the opposite.
-- Should there be a smallest wheel? Any count from 1 is taken, so `--own 2x48` is read as 48 wheels of
-  two teeth, and they may be recommended.
-- Should a target that's out of the wheels' reach get a warning? For now the nearest trains are
-  listed, and only their drift times show that they're useless.
+- What if one planet is known to have no qualifying train, but the search stops before it can tell
+  for another? The message couldn't name every such planet, so it's taken as stopping early: it exits
+  with 4, and names the ones that are known.
+- Do the idlers count toward a plan's "fewest teeth in all"? They're taken to, as on a shortlist.
 
 ## Rules that must always hold
 1. I'm never told to use a wheel more often than I can cut it or have it, and that counts the idler.
@@ -20,9 +13,17 @@
 4. A train is only called exact if it is. Overflow and rounding never pass for a match.
 5. The ratio that I'm shown is the one that those wheels give, and my planet keeps its place for at
    least as long as I'm told.
-6. If my wheels can make a train at all, I'm shown one.
+6. If my wheels can make a train at all, I'm shown one on a shortlist.
+7. I can build the whole plan at once: across all of its planets, no wheel is used more often than I
+   can cut it or have it, counting idlers.
+8. Every planet in a plan turns the way I asked, and keeps within a degree for at least the years I
+   asked.
+9. I'm only told that there's no plan if none exists within `--stages`.
 
 ## Other rules
+- "Another train" is any that the drawer allows, and not just one that the search met.
+- An idler comes from the drawer. The right way is the shaft's, unless the builder asks otherwise.
+- Sizes start at 1, so `--own 2x48` is 48 wheels of two teeth.
 - A train has at least one pair of wheels, even if the planet could sit on the shaft itself.
 - Every mesh is between ordinary spur wheels, and reverses the direction. There are no worms or ring
   gears, and any wheel can mesh with any other.
@@ -32,6 +33,15 @@
 - `--cut` and `--own` may be repeated, and owned wheels of one size add up. `--own 20-24x2` is two of
   each size in the range.
 - A drift time is rounded down, to three significant digits or a whole number. A year is 365.25 days.
-- A search that stops early for its size still exits with 0, since what it lists is right.
-- If there are no wheels that come near the target, the nearest trains are listed all the same.
-- If `--planet`, `--shaft` or `--stages` is given twice, the last one counts.
+- A shortlist that stops early for its size still exits with 0, since what it lists is right.
+- If there are no wheels that come near the target, a shortlist has the nearest trains all the same,
+  with no warning.
+- If `--shaft`, `--stages` or `--keep` is given twice, the last one counts.
+- `--keep YEARS` asks for one plan for one to twelve named planets. Without it, a name or a second
+  `--planet` is a mistake.
+- A plan has the fewest wheels in all. Then each planet in turn is as accurate as it can be, and then
+  the fewest teeth win. Its idlers are handed out last, in the planets' order.
+- A plan that stopped early says so and exits with 0, and none of its trains could be swapped for a
+  simpler and more accurate one. Stopping with no plan exits with 4.
+- With `--opposite`, a minus sign turns that planet the same way as the shaft.
+- Names are compared as they're written, so `Mars` and `mars` are two planets.
