@@ -26,6 +26,25 @@ pub spec fn degrees_off(target: Target, ratio: Rational, days: Rational) -> Rati
   model_turns.distance(sky_turns).times(whole(360))
 }
 
+// Whether the model is at most a degree out after this many years.
+pub spec fn keeps_place(target: Target, ratio: Rational, years: Rational) -> Bool {
+  days = years.times(Rational { top: 36_525, bottom: 100 })
+  degrees_off(target, ratio, days).is_at_most(whole(1))
+}
+
+// The most turns that a planet can gain or lose in a turn of the shaft, and still keep its place.
+pub fn tolerance(target: Target, years: Fraction) -> Fraction {
+  require years.is_positive()
+  claim every ratio: Rational {
+    if ratio.bottom > 0 {
+      keeps_place(target, ratio, years.value())
+        == ratio.distance(target.ratio.value()).is_at_most(result.value())
+    }
+  }
+
+  target.shaft.over(days_in_year).over(years.times(360))
+}
+
 // Returns none if the planet never drifts.
 pub fn time_per_degree(target: Target, ratio: Fraction) -> Span? {
   claim (result is none) == ratio.value().equals(target.ratio.value())

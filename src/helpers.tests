@@ -1,7 +1,22 @@
+import ./drawer { Drawer }
 import ./fraction { Fraction }
+import ./plan { Orrery, Planet }
 import ./target { Target }
+import ./train { Direction }
 
 // A target with this ratio, for a shaft that turns once in `shaft` days.
 pub fn target_of(ratio: Fraction, shaft: Fraction = Fraction(1, 1)) -> Target {
   Target.of(shaft.over(ratio), shaft, ratio) else panic("the ratio and the period are positive")
+}
+
+// Planets with these ratios, named P1, P2 and so on. The shaft takes 360 years to turn, so a train
+// qualifies if it misses its ratio by no more than `tolerance`.
+pub fn orrery_of(wanted: [(Fraction, Direction)], tolerance: Fraction, drawer: Drawer) -> Orrery {
+  planets = List.filled_by(wanted.size, at => Planet {
+    name: "P{at + 1}",
+    target: target_of(wanted[at].0, shaft: Fraction(131_490, 1)),
+    direction: wanted[at].1,
+  })
+
+  Orrery { planets, years: Fraction(1, 1).over(tolerance), drawer }
 }
