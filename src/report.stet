@@ -1,7 +1,9 @@
-// Writes a shortlist for the builder to read.
+// Writes a shortlist or a plan for the builder to read.
 import unicode
+import ./drawer { Teeth }
 import ./drift { Span }
 import ./numeral { Numeral }
+import ./plan { Plan }
 import ./rational { whole }
 import ./recheck { Request, Survivor }
 import ./shortlist { Shortlist }
@@ -29,6 +31,46 @@ pub fn report(list: Shortlist) -> Text {
 
 fn heading(request: Request) -> Text {
   "Target: {request.target.ratio} turns of the planet for each turn of the shaft, {turning(request.direction)}.\n"
+}
+
+pub fn plan_report(plan: Plan) -> Text {
+  var text = ""
+  for at, planet in plan.orrery.planets {
+    text.add("{planet.name}, {turning(planet.direction)}")
+    text.add(paragraph(plan.orrery.request_for(planet), plan.entries[at]))
+    text.add("\n")
+  }
+
+  text + parts_list(plan) + footnote
+}
+
+// Owned wheels of a size are used up before any of that size is cut.
+fn parts_list(plan: Plan) -> Text {
+  wheels = plan.wheels()
+  var taken = List<(Teeth, Int)>(), cut = List<(Teeth, Int)>(), left = List<(Teeth, Int)>()
+  for teeth in plan.orrery.drawer.sizes() {
+    needed = wheels.count(wheel => wheel == teeth)
+    held = plan.orrery.drawer.owned.get(teeth) else 0
+    from_drawer = min(needed, held)
+    taken.push((teeth, from_drawer))
+    cut.push((teeth, needed - from_drawer))
+    left.push((teeth, held - from_drawer))
+  }
+
+  """
+    Wheels in all: {wheels.size}
+    From the drawer: {wheel_list(taken)}
+    To cut: {wheel_list(cut)}
+    Left in the drawer: {wheel_list(left)}
+
+    """
+}
+
+fn wheel_list(counts: [(Teeth, Int)]) -> Text {
+  entries = counts
+    .filter(((_, count)) => count > 0)
+    .map(((teeth, count)) => if count == 1 { "{teeth}" } else { "{teeth}x{count}" })
+  if entries.is_empty() { "none" } else { entries.join(",") }
 }
 
 fn paragraph(request: Request, entry: Survivor) -> Text {

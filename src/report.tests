@@ -1,6 +1,6 @@
 import ./drawer { Drawer }
 import ./fraction { Fraction }
-import ./helpers { target_of }
+import ./helpers { orrery_of, target_of }
 import ./recheck { Candidate, Request }
 import ./train { Stage }
 
@@ -53,6 +53,40 @@ test "the drift and the period are in days, whatever a turn of the shaft stands 
   layout = Train { stages: [Stage { driver: 8, driven: 100 }] }
   text = report(Shortlist(request, [Candidate { train: layout, ratio: layout.ratio() }]))
   expect text.contains("loses 1° in 5.83 days") and text.contains("period about 87.5 days")
+}
+
+test "a plan shows each planet's train, and where its wheels come from" {
+  orrery = orrery_of(
+    [(Fraction(1, 3), :opposite), (Fraction(1, 2), :same)],
+    Fraction(1, 10),
+    Drawer.parse(["20,41"], ["60,20,9x3"]),
+  )
+
+  candidates = [
+    Train { stages: [Stage { driver: 20, driven: 60 }] },
+    Train { stages: [Stage { driver: 20, driven: 41 }], idler: 20 },
+  ].map(layout => Candidate { train: layout, ratio: layout.ratio() })
+
+  expect plan_report(Plan.of(orrery, candidates) else panic("the plan is sound")) == """
+    P1, the opposite way round
+    2 wheels: exact, never drifts
+      ratio 20/60, period about 394,470 days
+      20  on the shaft  drives  60  on the planet
+
+    P2, the same way round
+    3 wheels: loses 1° in 82 years
+      ratio 20/41, period about 269,554.5 days
+      20  on the shaft  drives  20  (idler)
+      20  (idler)       drives  41  on the planet
+
+    Wheels in all: 5
+    From the drawer: 20,60
+    To cut: 20x2,41
+    Left in the drawer: 9x3
+
+    Wheels on the same arbor turn together. Drift is measured against the periods as entered.
+
+    """
 }
 
 type Stages = List<Stage> where 1 <= it.size <= 6
