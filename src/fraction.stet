@@ -31,6 +31,13 @@ pub fn Fraction.compare(self, other: Fraction) -> Int {
   @numerator.mul(other.denominator).compare(other.numerator.mul(@denominator))
 }
 
+pub fn Fraction.plus(self, other: Fraction) -> Fraction {
+  Fraction {
+    numerator: @numerator.mul(other.denominator).add(other.numerator.mul(@denominator)),
+    denominator: @denominator.mul(other.denominator),
+  }
+}
+
 pub fn Fraction.times(take self, factor: Int) -> Fraction {
   Fraction { numerator: @numerator.mul_int(factor), denominator: @denominator }
 }
@@ -63,6 +70,7 @@ pub fn Fraction.distance(self, other: Fraction) -> Fraction {
 }
 
 expect Fraction(1, 3).distance(Fraction(1, 2)) == Fraction(1, 6)
+expect Fraction(1, 3).plus(Fraction(1, 2)) == Fraction(5, 6)
 expect Fraction(2, 3).times(4).floor() == Integer.from_int(2)
 expect Fraction(2, 4).compare(Fraction(1, 2)) == 0
 expect Fraction(1, 2).over(Fraction(3, 4)) == Fraction(4, 6)

@@ -1,0 +1,113 @@
+// Finds the pairs of half trains whose ratios come nearest to a target. A shortlist wants only the
+// nearest, but a plan may have to go far down the list.
+import ./effort { Effort }
+import ./fraction { Fraction }
+import ./halves { StageCount }
+
+// Lower is better. The miss decides, and then the teeth.
+pub data Score { miss: Fraction, teeth: Int }
+
+// A bar that lets in this miss, whatever the teeth.
+pub fn Score.just_above(miss: Fraction) -> Score { Score { miss, teeth: Int.max_value() } }
+
+// A bar that keeps out this miss, whatever the teeth.
+pub fn Score.just_below(miss: Fraction) -> Score { Score { miss, teeth: 0 } }
+
+pub fn Score.is_below(self, other: Score) -> Bool {
+  (@miss.compare(other.miss), @teeth) < (0, other.teeth)
+}
+
+// The effort of working out a score and sorting it among others, which grows with its digits.
+pub fn Score.cost(self) -> Size { 2500 + 4 * @miss.denominator.magnitude.bit_length() }
+
+pub data Scored<T> { score: Score, item: T }
+
+// Keeps about `room` of the best items. Whatever is turned away or dropped isn't below `bar`.
+pub data Podium<T> { room: Size, bar: Score, entries: List<Scored<T>> = [] }
+
+pub fn Podium.offer(edit self, take score: Score, take item: T) {
+  if not score.is_below(@bar) { return }
+  @entries.push(Scored { score, item })
+  if @entries.size >= 2 * @room { @settle() }
+}
+
+// Puts the best first, and lowers the bar if there are too many.
+pub fn Podium.settle(edit self) {
+  @entries.sort_with((a, b) => a.score.is_below(b.score))
+  if @entries.get(@room) is some(first_out) and first_out.score.is_below(@bar) {
+    @bar = first_out.score
+  }
+
+  @entries.retain(entry => not @bar.is_below(entry.score))
+  @entries.truncate(@room)
+}
+
+// The tooth products of a train's two halves.
+pub data Pair { drivers: Int, driven: Int }
+
+// Returns the best pairs of the rising `products` that score below `bar`. A pair is scored by the
+// fewest teeth that its train could have.
+pub fn nearest(
+  products: [Int],
+  stage_count: StageCount,
+  target: Fraction,
+  bar: Score,
+  room: Size,
+  edit effort: Effort,
+) -> Podium<Pair> {
+  var podium = Podium<Pair> { room, bar }
+
+  // The last pass alone gives the answer. But if the bar is high, millions of pairs in turn may
+  // each be closer than the last. The coarse passes bring it down first.
+  for step in [32_768, 4096, 512, 64, 8, 1] {
+    effort.spend(1000 + 12 * products.size / step)
+    podium.entries.clear()
+
+    var window = Window.around(target, podium.bar.miss), first = 0
+    for at in 0..products.size by step {
+      driven = products[at]
+      while first < products.size and window.is_above(products[first], driven) { first += step }
+
+      var next = first
+      while next < products.size and not window.is_below(products[next], driven) {
+        drivers = products[next]
+        score = Score {
+          miss: Fraction(drivers, driven).distance(target),
+          teeth: halves.least_teeth(drivers, stage_count) + halves.least_teeth(driven, stage_count),
+        }
+
+        effort.spend(score.cost())
+        held = podium.entries.size
+        podium.offer(score, Pair { drivers, driven })
+        if podium.entries.size < held { window = Window.around(target, podium.bar.miss) }
+        next += step
+      }
+    }
+
+    podium.settle()
+  }
+
+  podium
+}
+
+// The ratios from low / scale to high / scale. It saves exact arithmetic on the pairs outside it.
+type Window { low: Int, high: Int, scale: Int }
+
+// It's rounded outward, so it has every ratio of two Ints that's within `miss` of the target.
+fn Window.around(target: Fraction, miss: Fraction) -> Window {
+  top = target.plus(miss)
+  scale = max(Int.max_value() / above(top), 1)
+  low = if miss.compare(target) < 0 { above(target.distance(miss).times(scale)) - 1 } else { 0 }
+  Window { low, high: above(top.times(scale)), scale }
+}
+
+// The next whole number up. The largest Int stands for any that's larger, as no ratio is above it.
+fn above(number: Fraction) -> Int { number.floor().add_int(1).to_int() else Int.max_value() }
+
+fn Window.is_above(self, drivers: Int, driven: Int) -> Bool {
+  i128(drivers) * @scale < i128(@low) * driven
+}
+
+fn Window.is_below(self, drivers: Int, driven: Int) -> Bool {
+  i128(drivers) * @scale > i128(@high) * driven
+}
