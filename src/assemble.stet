@@ -1,5 +1,6 @@
 // Joins two halves into a train. Each half fits the drawer alone, but they may want the same wheel.
 import ./drawer { Drawer, Teeth }
+import ./effort { Effort }
 import ./halves { StageCount, has_every_factoring, is_factoring, product_of }
 import ./train { Direction, Stage, Train }
 
@@ -110,7 +111,7 @@ spec fn Bench.none_join(self, driver_ways: [List<Teeth>], driven_ways: [List<Tee
   }
 }
 
-fn total(wheels: [Teeth]) -> Int {
+pub fn total(wheels: [Teeth]) -> Int {
   claim 0 <= result <= drawer.max_teeth * wheels.size
 
   wheels.sum(teeth => Int(teeth))
@@ -120,7 +121,8 @@ fn Bench.ways_by_teeth(self, product: Int) -> List<List<Teeth>> {
   claim every way in result { way.size == @stage_count and product_of(way) == product }
   claim has_every_factoring(result, product, @stage_count, @sizes)
 
-  halves.factorings(product, @stage_count, @sizes).sorted_by(way => total(way))
+  var effort = Effort(0)  // A shortlist has no limit on its effort, so this is never read.
+  halves.factorings(product, @stage_count, @sizes, edit effort).sorted_by(way => total(way))
 }
 
 // Both halves are in rising order, and pairing them that way keeps the steepest mesh as gentle as

@@ -2,6 +2,7 @@
 // so each of those two sets is a half. Many halves have the same product, so the search keeps only
 // the products, and factors the few that it wants back into wheels.
 import ./drawer { Drawer, Teeth, is_rising, max_teeth }
+import ./effort { Effort }
 
 part proofs/halves
 
@@ -196,12 +197,18 @@ pub spec fn has_every_factoring(
 
 // Returns each way to write `product` with `count` of the rising `sizes`, which may repeat. The
 // wheels of each way are in rising order.
-pub fn factorings(product: Int, count: StageCount, sizes: [Teeth]) -> List<List<Teeth>> {
+pub fn factorings(
+  product: Int,
+  count: StageCount,
+  sizes: [Teeth],
+  edit effort: Effort,
+) -> List<List<Teeth>> {
   proved require is_rising(sizes)
   claim every way in result { way.size == count and product_of(way) == product }
   claim has_every_factoring(result, product, count, sizes)
   decreases count
 
+  effort.count(60)
   var ways = List<List<Teeth>>()
   if count == 1 {
     at = sizes.partition_point(teeth => teeth < product)
@@ -217,6 +224,7 @@ pub fn factorings(product: Int, count: StageCount, sizes: [Teeth]) -> List<List<
   }
 
   for at, smallest in sizes {
+    effort.count(10)
     if Int(smallest).pow(count) > product {
       proof later_sizes_are_too_large(ways, product, count, sizes, at)
       break
@@ -228,8 +236,9 @@ pub fn factorings(product: Int, count: StageCount, sizes: [Teeth]) -> List<List<
     }
 
     spec earlier = ways
-    rests = factorings(product / smallest, count - 1, sizes[at..])
+    rests = factorings(product / smallest, count - 1, sizes[at..], edit effort)
     for rest in rests {
+      effort.count(100)
       proof one_wheel_more(smallest, rest)
       ways.push([smallest] + rest)
     }

@@ -10,16 +10,21 @@ test "equal products are kept once, and too many are refused" {
   expect products(drawer, 2, 4) is none
 }
 
+fn ways_to_make(product: Int, count: StageCount, sizes: [Teeth]) -> List<List<Teeth>> {
+  var effort = Effort(0)
+  factorings(product, count, sizes.sorted(), edit effort)
+}
+
 test "the largest half fits, and can be factored" {
   largest = 1_000_000_000_000_000_000
   expect products(Drawer.parse(["{drawer.max_teeth}"], []), max_stages, 1) == [largest]
-  expect factorings(largest, max_stages, [999, 1000]) == [List.filled(max_stages, 1000)]
+  expect ways_to_make(largest, max_stages, [999, 1000]) == [List.filled(max_stages, 1000)]
 }
 
 test "every factoring is found, once" {
-  expect factorings(36, 2, [2, 3, 4, 6, 9, 12]) == [[3, 12], [4, 9], [6, 6]]
-  expect factorings(24, 3, [2, 3, 4, 6]) == [[2, 2, 6], [2, 3, 4]]
-  expect factorings(35, 2, [2, 5]) == []
+  expect ways_to_make(36, 2, [2, 3, 4, 6, 9, 12]) == [[3, 12], [4, 9], [6, 6]]
+  expect ways_to_make(24, 3, [2, 3, 4, 6]) == [[2, 2, 6], [2, 3, 4]]
+  expect ways_to_make(35, 2, [2, 5]) == []
 }
 
 test "the least teeth for a product are those of wheels that are nearly alike" {

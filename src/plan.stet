@@ -7,6 +7,8 @@ import ./recheck { Candidate, Request, Survivor }
 import ./target { Target }
 import ./train { Direction, Train }
 
+pub const max_planets = 12
+
 pub data Planet { name: Text, target: Target, direction: Direction }
 
 // What the builder asked for. Each planet has to keep within a degree for `years`.

@@ -1,0 +1,97 @@
+// Lists the trains of one length that a planet could have, the best first.
+import ./assemble { total }
+import ./drawer { Teeth }
+import ./effort { Effort }
+import ./fraction { Fraction }
+import ./halves { StageCount }
+import ./pairs { Pair, Podium, Score, Scored }
+import ./stock { Stock }
+import ./train { Stage, Train }
+
+// A train that has no idler yet. Each list is in rising order, and `wheels` is both halves.
+pub data Choice { drivers: List<Teeth>, driven: List<Teeth>, wheels: List<Teeth> }
+
+// Pairing the halves in rising order keeps the steepest mesh as gentle as it can be.
+pub fn Choice.train(self, idler: Teeth?) -> Train {
+  stages = List.filled_by(@drivers.size, at => Stage { driver: @drivers[at], driven: @driven[at] })
+  Train { stages, idler }
+}
+
+// Every train that scores below `horizon` is listed, unless an earlier one takes only wheels that
+// there are plenty of. No plan is better for passing that one over.
+pub data Listing { choices: List<Scored<Choice>>, horizon: Score }
+
+pub fn Listing.has_all_below(self, bar: Score) -> Bool { not @horizon.is_below(bar) }
+
+// The half trains of one length that a stock can supply.
+pub data Halves { stage_count: StageCount, products: List<Int> }
+
+// Returns none if there are more than `limit` products.
+pub fn Halves.of(
+  stock: Stock,
+  stage_count: StageCount,
+  limit: Size,
+  edit effort: Effort,
+) -> Halves? {
+  // A size takes one pass over the products, or one for each wheel if it could run out.
+  drawer = stock.drawer()
+  passes = drawer.owned.values().sum(held => if held < stage_count { Int(held) } else { 1 })
+  affordable = min(limit, effort.left / (2 * passes + 1))
+  products = halves.products(drawer, stage_count, affordable)
+  effort.spend(25_000 + passes * (300 + 2 * (products?.size else affordable + 1)))
+  Halves { stage_count, products: try products }
+}
+
+// Lists up to `room` of the trains that score below `bar`.
+pub fn Halves.list(
+  self,
+  stock: Stock,
+  target: Fraction,
+  bar: Score,
+  room: Size,
+  edit effort: Effort,
+) -> Listing {
+  nearest = pairs.nearest(@products, @stage_count, target, bar, room, edit effort)
+  sizes = stock.sizes_left()
+  var podium = Podium<Choice> { room, bar: nearest.bar }
+  for pair in nearest.entries {
+    if not pair.score.is_below(podium.bar) { break }
+
+    driver_ways = @ways(pair.item.drivers, stock, sizes, edit effort)
+    driven_ways = @ways(pair.item.driven, stock, sizes, edit effort)
+    for drivers in driver_ways {
+      for driven in driven_ways {
+        score = Score { miss: pair.score.miss, teeth: total(drivers) + total(driven) }
+        effort.spend(score.cost() / 4)
+        if not score.is_below(podium.bar) { break }
+
+        wheels = (drivers + driven).sorted()
+        if not stock.has(wheels) { continue }
+
+        effort.spend(score.cost())
+        podium.offer(score, Choice { drivers, driven, wheels })
+        if stock.has_plenty(wheels) and score.is_below(podium.bar) { podium.bar = score }
+      }
+    }
+  }
+
+  podium.settle()
+  last = podium.entries.find_where(entry => stock.has_plenty(entry.item.wheels))
+    else return Listing { choices: podium.entries, horizon: podium.bar }
+  Listing { choices: podium.entries[..last + 1], horizon: bar }
+}
+
+// Each half with this product that the stock can supply, the fewest teeth first.
+fn Halves.ways(
+  self,
+  product: Int,
+  stock: Stock,
+  sizes: [Teeth],
+  edit effort: Effort,
+) -> List<List<Teeth>> {
+  var ways = halves.factorings(product, @stage_count, sizes, edit effort)
+  effort.spend(200 * (ways.size + 1))
+  ways.retain(way => stock.has(way))
+  ways.sort_by_int(way => total(way))
+  ways
+}
