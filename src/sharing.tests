@@ -1,0 +1,42 @@
+import ./drawer { Drawer, Teeth }
+import ./helpers { orrery_of }
+import ./train { Direction }
+
+// Exact trains for these ratios: the wheels of each, or what was answered in their place.
+fn shared(wanted: [(Fraction, Direction)], own: Str, limits: Limits = Limits {}) -> Text {
+  orrery = orrery_of(wanted, Fraction(1, 1_000_000), Drawer.parse([], [own]))
+  var sharer = Sharer(orrery, 3, limits)
+  match sharer.find(sharer.loosest_goal()) {
+    :found(trains) => "{trains.map(found => found.wheels())}"
+    :impossible => "impossible"
+    :unknown => "unknown"
+  }
+}
+
+const half_and_third: List<(Fraction, Direction)> = [
+  (Fraction(1, 2), :opposite),
+  (Fraction(1, 3), :opposite),
+]
+
+test "a planet gives up its best train to leave a wheel for another" {
+  limits = Limits { first_room: each(1, 99) }
+  expect shared(half_and_third, "10,20,30,40", limits) == "[[20, 40], [10, 30]]"
+}
+
+test "a planet takes a longer train if its short ones can't be had" {
+  // Each has one pair, and both want the only 10.
+  expect shared(half_and_third, "10,20,21,28,30,32,48") == "[[21, 28, 32, 48, 20], [10, 30]]"
+}
+
+test "idlers go in the planets' order, and there have to be enough" {
+  wanted: List<(Fraction, Direction)> = [(Fraction(1, 2), :same), (Fraction(1, 3), :same)]
+  expect shared(wanted, "7,10,11,20,30,40") == "[[20, 40, 7], [10, 30, 11]]"
+  expect shared(wanted, "7,10,20,30,40") == "impossible"
+}
+
+test "a length that's too large to search isn't taken to have no train" {
+  wanted: List<(Fraction, Direction)> = [(Fraction(1, 4), :same)]
+  expect shared(wanted, "10,11,20,22") == "[[10, 20, 11, 22]]"
+  expect shared(wanted, "10,11,20,22", Limits { products: 4 }) == "unknown"
+  expect shared(wanted, "10,11,20,22", Limits { effort: 1000 }) fails TooLarge {}
+}
