@@ -1,0 +1,83 @@
+// Finds the best plan. It takes the ways to be better in their order: fewer wheels, then each
+// planet's accuracy, then fewer teeth. It asks for a better plan in that way until there's none.
+import ./effort { TooLarge }
+import ./halves { StageCount }
+import ./pairs { Score }
+import ./plan { Orrery }
+import ./sharing { Goal, Limits, Sharer }
+import ./train { Train }
+
+// `trains` is the best plan that was found, in the planets' order. `hopeless` names the planets
+// that were found to have no qualifying train, even with the drawer to themselves.
+pub data Outcome {
+  trains: List<Train>? = none,
+  hopeless: List<Text> = [],
+  stopped_early: Bool = false,
+}
+
+pub fn plan(orrery: Orrery, most_stages: StageCount, limits: Limits = Limits {}) -> Outcome {
+  var planner = Planner { orrery, sharer: Sharer(orrery, most_stages, limits) }
+  planner.run() catch TooLarge(_) { planner.outcome.stopped_early = true }
+  planner.outcome
+}
+
+type Planner { orrery: read Orrery, sharer: Sharer, outcome: Outcome = Outcome {} }
+
+fn Planner.run(edit self) {
+  var goal = @sharer.loosest_goal()
+  @try_each_alone(edit goal)
+  if @outcome.stopped_early or not @outcome.hopeless.is_empty() or not @meets(goal) { return }
+
+  loop {
+    goal.most_wheels = @best().sum(found => found.wheel_count()) - 1
+    if not @meets(goal) { break }
+  }
+
+  goal.most_wheels += 1
+  for at in 0..goal.wishes.size { @make_accurate(at, edit goal) }
+
+  loop {
+    goal.most_teeth = @best().sum(found => found.total_teeth()) - 1
+    if not @meets(goal) { break }
+  }
+}
+
+// Finds the hopeless planets, and the least length that each of the others could have.
+fn Planner.try_each_alone(edit self, edit goal: Goal) {
+  for edit wish in goal.wishes {
+    match @sharer.find(Goal { wishes: [wish], most_wheels: goal.most_wheels }) {
+      :found(trains) => wish.least_stages = trains[0].stages.size
+      :impossible => @outcome.hopeless.push(@orrery.planets[wish.planet].name)
+      :unknown => @outcome.stopped_early = true
+    }
+  }
+}
+
+// Finds the planet's least miss, and holds it to that from then on.
+fn Planner.make_accurate(edit self, planet: Size, edit goal: Goal) {
+  loop {
+    miss = @best()[planet].ratio().distance(@orrery.planets[planet].target.ratio)
+    goal.wishes[planet].below = Score.just_below(miss)
+    if miss.is_positive() and @meets(goal) { continue }
+
+    goal.wishes[planet].from = Score.just_below(miss)
+    goal.wishes[planet].below = Score.just_above(miss)
+    return
+  }
+}
+
+// Returns whether a plan meets the goal, and keeps it if so.
+fn Planner.meets(edit self, goal: Goal) -> Bool {
+  match @sharer.find(goal) {
+    :found(trains) => {
+      @outcome.trains = trains
+      return true
+    }
+    :impossible => {}
+    :unknown => @outcome.stopped_early = true
+  }
+
+  false
+}
+
+fn Planner.best(self) -> List<Train> { @outcome.trains else panic("a plan has been found") }

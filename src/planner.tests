@@ -1,0 +1,162 @@
+import random
+import ./drawer { Drawer, Teeth }
+import ./fraction { Fraction }
+import ./helpers { orrery_of }
+import ./plan { Plan }
+import ./recheck { Candidate }
+import ./train { Direction }
+
+// A small orrery. Each ratio is a count of sixtieths, and so is the tolerance.
+type Puzzle {
+  wanted: List<(Int, Direction)>,
+  tolerance: Int,
+  supply: Map<Teeth, Int>,
+  most_stages: StageCount,
+}
+
+const cuttable = 99
+
+// The sizes are small and the ratios are round, so planets often tie and want the same wheels.
+fn Puzzle.new(seed: u64) -> Puzzle {
+  var rng = random.new(seed), supply = Map<Teeth, Int>()
+  for _ in 0..4 + rng.below(9) { supply.increment(Teeth(2 + rng.below(9))) }
+  if rng.below(4) == 0 { supply[Teeth(2 + rng.below(9))] = cuttable }
+
+  ratios = [10, 15, 20, 24, 30, 37, 40, 45, 60, 71, 90, 120, 225]
+  wanted = List.filled_by(1 + rng.below(3), _ => {
+    (ratios[rng.below(ratios.size)], Direction.all[rng.below(2)])
+  })
+
+  Puzzle { wanted, tolerance: 1 + rng.below(5), supply, most_stages: StageCount(1 + rng.below(3)) }
+}
+
+fn Puzzle.orrery(self) -> Orrery {
+  var drawer = Drawer {}
+  for teeth, held in @supply {
+    if held == cuttable { drawer.cuttable.add(teeth) } else { drawer.owned[teeth] = held }
+  }
+
+  wanted = @wanted.map(((sixtieths, direction)) => (Fraction(sixtieths, 60), direction))
+  orrery_of(wanted, Fraction(@tolerance, 60), drawer)
+}
+
+// The model tries every train for every planet, and uses none of the planner's code. A layout's
+// wheels alternate between driver and driven, and its miss is `gap / driven` sixtieths.
+type Layout { wheels: List<Teeth>, has_idler: Bool, gap: Int, driven: Int }
+
+fn Puzzle.layout(self, planet: Int, wheels: [Teeth]) -> Layout {
+  var drivers = 1, driven = 1
+  for stage in 0..wheels.size / 2 {
+    drivers *= wheels[2 * stage]
+    driven *= wheels[2 * stage + 1]
+  }
+
+  (sixtieths, direction) = @wanted[planet]
+  has_idler = (wheels.size / 2 % 2 == 0) != (direction == :same)
+  Layout { wheels, has_idler, gap: (60 * drivers - sixtieths * driven).abs(), driven }
+}
+
+fn Layout.wheel_count(self) -> Int { @wheels.size + Int(@has_idler) }
+
+// Every qualifying layout that begins with `wheels` and takes the rest from `left`.
+fn Puzzle.layouts(self, planet: Int, wheels: [Teeth], left: Map<Teeth, Int>) -> List<Layout> {
+  var found = List<Layout>()
+  if wheels.size > 0 and wheels.size % 2 == 0 {
+    layout = @layout(planet, wheels)
+    if layout.gap <= @tolerance * layout.driven { found.push(layout) }
+  }
+
+  if wheels.size == 2 * @most_stages { return found }
+  for teeth, held in left {
+    is_in_order = wheels.size < 2 or wheels[wheels.size - 2] <= teeth
+    if is_in_order and wheels.count(wheel => wheel == teeth) < held {
+      found.append(@layouts(planet, wheels + [teeth], left))
+    }
+  }
+
+  found
+}
+
+fn without(left: Map<Teeth, Int>, wheels: [Teeth]) -> Map<Teeth, Int> {
+  Map.of(left.keys(), teeth => (teeth, left[teeth] - wheels.count(wheel => wheel == teeth)))
+}
+
+// Lower is better. Misses are scaled to whole numbers: any driven half divides 2520^3.
+type Rank = (Int, List<Int>, Int)
+
+fn rank_of(layouts: [Layout], idlers: [Teeth]) -> Rank {
+  wheels = layouts.flat_map(layout => layout.wheels) + idlers
+  misses = layouts.map(layout => layout.gap * (2520.pow(3) / layout.driven))
+  (wheels.size, misses, wheels.sum(teeth => Int(teeth)))
+}
+
+fn Puzzle.best_rank(self, laid: [Layout], left: Map<Teeth, Int>) -> Rank? {
+  if laid.size < @wanted.size {
+    return @layouts(laid.size, [], left)
+      .filter_map(next => @best_rank(laid + [next], without(left, next.wheels)))
+      .min()
+  }
+
+  idlers = laid.count(layout => layout.has_idler)
+  spares = left.keys().sorted().flat_map(teeth => List.filled(min(left[teeth], idlers), teeth))
+  if spares.size < idlers { none } else { rank_of(laid, spares[..idlers]) }
+}
+
+fn Puzzle.hopeless(self) -> List<Text> {
+  var names = List<Text>()
+  for at, wanted in @wanted {
+    if Puzzle { ..self, wanted: [wanted] }.best_rank([], @supply) is none {
+      names.push("P{at + 1}")
+    }
+  }
+
+  names
+}
+
+// Reads the planner's trains as layouts, once they've passed their recheck.
+fn Puzzle.read(self, trains: [Train]) -> List<Layout> {
+  candidates = trains.map(train => Candidate { train, ratio: train.ratio() })
+  expect Plan.of(@orrery(), candidates) is not none
+
+  List.filled_by(trains.size, at => @layout(at, Train { ..trains[at], idler: none }.wheels()))
+}
+
+test "the plan is the best of every way to share the drawer" (seed: u64) {
+  set_time_limit(120s)
+  puzzle = Puzzle(seed)
+  (best, hopeless) = (puzzle.best_rank([], puzzle.supply), puzzle.hopeless())
+
+  // With little room, the lists of trains are cut short and have to be made again.
+  for first_room in [1, 3, 4096] {
+    outcome = plan(puzzle.orrery(), puzzle.most_stages, Limits { first_room })
+    expect not outcome.stopped_early and outcome.hopeless == hopeless
+    expect outcome.trains.map(trains => {
+      rank_of(puzzle.read(trains), trains.filter_map(train => train.idler))
+    }) == best
+  }
+}
+
+test "a search that's cut short says so, and has no train that a simpler one could replace" (
+  seed: u64,
+) {
+  set_time_limit(120s)
+  puzzle = Puzzle(seed)
+  (orrery, stages) = (puzzle.orrery(), puzzle.most_stages)
+  finished = plan(orrery, stages, Limits { first_room: 2 })
+
+  var limits = List.filled_by(30, at => Limits { first_room: 2, effort: 3000 * at * at })
+  limits.extend([5, 20, 40].map(products => Limits { first_room: 2, products }))
+  limits.push(Limits { first_room: 2, most_room: 8 })
+  for limit in limits {
+    outcome = plan(orrery, stages, limit)
+    expect outcome.stopped_early or outcome == finished
+    expect outcome.hopeless.all(name => finished.hopeless.has(name))
+
+    trains = outcome.trains else continue
+    for at, layout in puzzle.read(trains) {
+      others = (trains[..at] + trains[at + 1..]).flat_map(train => train.wheels())
+      left = without(puzzle.supply, others)
+      expect puzzle.layouts(at, [], left).all(rival => rival.wheel_count() >= layout.wheel_count())
+    }
+  }
+}
