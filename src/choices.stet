@@ -69,7 +69,7 @@ pub fn Halves.list(
         if not stock.has(wheels) { continue }
 
         effort.spend(score.cost())
-        podium.offer(score, Choice { drivers, driven, wheels })
+        podium.offer(score, Choice { drivers: copy drivers, driven, wheels })
         if stock.has_plenty(wheels) and score.is_below(podium.bar) { podium.bar = score }
       }
     }

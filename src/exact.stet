@@ -9,6 +9,10 @@ pub type Period = Text
   where is_period(it),
     "has to be a number of days above 0, such as 87.9691 or 1/24, in at most 100 characters"
 
+pub type Years = Text
+  where is_period(it),
+    "has to be a number of years above 0, such as 25 or 1/2, in at most 100 characters"
+
 fn is_period(text: Str) -> Bool {
   if text.size > 100 { return false }
   if text.cut('/') is (top, some(bottom)) { return is_counting(top) and is_counting(bottom) }
@@ -43,6 +47,13 @@ pub fn read_target(planet: Period, shaft: Period) -> Target {
   }
 
   Target.of(planet_days, shaft_days, ratio) else fail WrongTarget {}
+}
+
+// Years are written like a period, so they're read and checked as one.
+pub fn read_years(years: Years) -> Fraction {
+  claim if succeeds { result.is_positive() and is_entered_as(result, years) }
+
+  read_target(years, "1").planet
 }
 
 pub spec fn is_entered_as(days: Fraction, text: [u8]) -> Bool {

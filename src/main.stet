@@ -1,37 +1,46 @@
-// The command: reads the options, searches, rechecks and prints the shortlist.
+// The command: reads the options, searches, rechecks and prints the shortlist or the plan.
 import cli
 import io
 import system
 import ./drawer { Drawer }
-import ./exact { Exact, Period }
+import ./exact { Exact, Period, Years }
 import ./halves { StageCount }
+import ./plan { Orrery, Plan, Planet }
+import ./planets
+import ./planner
 import ./recheck { Candidate, Request }
 import ./report
 import ./search
+import ./sharing { Limits }
 import ./shortlist { Shortlist }
 import ./train { Train }
 
 // Finds gear trains that keep an orrery's planet in step with the sky.
 data Options {
-  planet: Period,  // the planet's period, such as 87.9691
+  planet: List<Text>,  // the planet's period, such as 87.9691, or with --keep, Mars=686.98 for each
   shaft: Period,  // the time that a turn of the driving shaft stands for, such as 7 or 1/24
   cut: List<Text>,  // tooth counts that you can cut any number of, such as 12-100,127
   own: List<Text>,  // wheels that you have, such as 20,48x2,60 for a 20, two 48s and a 60
   opposite: Bool,  // turn the planet the opposite way to the shaft
   stages: StageCount = 4,  // the most pairs of wheels in a train
-} where cut.size + own.size > 0, "list your wheels with --cut, --own or both"
+  keep: Years?,  // plan all the planets from one drawer, each within a degree for this long
+}
+  where planet.size > 0, "--planet is needed",
+    cut.size + own.size > 0, "list your wheels with --cut, --own or both"
 
 Options is cli.Cli {
-  planet as "--planet DAYS",
+  planet as "--planet [NAME=]DAYS",
   shaft as "--shaft DAYS",
   cut as "--cut TEETH",
   own as "--own TEETH",
-  stages as "--stages N"
+  stages as "--stages N",
+  keep as "--keep YEARS"
 }
 
 const no_train: u8 = 1
 const bad_usage: u8 = 2
 const failed_recheck: u8 = 3
+const stopped_early: u8 = 4
 
 fn complain(exit_code: u8, message: Str) -> u8 {
   io.report(exit_code, "orrery: {system.unquoted_line(message)}")
@@ -39,7 +48,8 @@ fn complain(exit_code: u8, message: Str) -> u8 {
 
 // Whether the request is just what the options ask for.
 spec fn Options.asks_for(self, request: Request) -> Bool {
-  exact.is_entered_as(request.target.planet, @planet)
+  @planet.size == 1
+    and exact.is_entered_as(request.target.planet, @planet[0])
     and exact.is_entered_as(request.target.shaft, @shaft)
     and (request.direction == :opposite) == @opposite
 }
@@ -60,12 +70,58 @@ fn main() -> u8 {
     return complain(bad_usage, "\"{e.entry}\": {e.problem.message}")
   }
 
-  target = exact.read_target(options.planet, options.shaft) catch _ {
-    return complain(failed_recheck, "Python's target failed its recheck, which is a bug")
+  answer(options, wheels) catch e {
+    return match e {
+      planets.Mistake(mistake) => complain(bad_usage, "--planet: {mistake.message} (see --help)")
+      exact.WrongTarget(_) =>
+        complain(failed_recheck, "Python's target failed its recheck, which is a bug")
+    }
+  }
+}
+
+fn answer(options: Options, wheels: Drawer) -> u8 {
+  if options.keep is some(years) {
+    return propose(read_orrery(options, years, wheels), options.stages)
   }
 
+  target = exact.read_target(planets.parse_single(options.planet), options.shaft)
   direction: train.Direction = if options.opposite { :opposite } else { :same }
   recommend(Request { target, direction, drawer: wheels }, options.stages)
+}
+
+fn read_orrery(options: Options, years: Years, wheels: Drawer) -> Orrery {
+  wanted = planets.parse_named(options.planet).map(named => Planet {
+    name: named.name,
+    target: exact.read_target(named.period, options.shaft),
+    direction: if named.is_reversed != options.opposite { :opposite } else { :same },
+  })
+
+  Orrery { planets: wanted, years: exact.read_years(years), drawer: wheels }
+}
+
+// Searches, prints the plan and returns the exit code.
+fn propose(orrery: Orrery, most_stages: StageCount, limits: Limits = Limits {}) -> u8 {
+  outcome = planner.plan(orrery, most_stages, limits)
+  trains = outcome.trains else return explain_no_plan(outcome)
+  checked = Plan.of(orrery, with_reduced_ratios(trains))
+    else return complain(failed_recheck, "the plan failed its recheck, which is a bug")
+
+  Console.print(report.plan_report(checked).trim_end())
+  if outcome.stopped_early {
+    Console.print("The search stopped early, so a better plan may exist.")
+  }
+
+  0
+}
+
+fn explain_no_plan(outcome: planner.Outcome) -> u8 {
+  hopeless = "no train qualifies, even with the drawer to itself, for {outcome.hopeless.join(", ")}"
+  match (outcome.stopped_early, outcome.hopeless.is_empty()) {
+    (false, true) => complain(no_train, "no plan: there are too few wheels to share")
+    (false, false) => complain(no_train, "no plan: {hopeless}")
+    (true, true) => complain(stopped_early, "the search stopped early, before it found a plan")
+    (true, false) => complain(stopped_early, "the search stopped early, but {hopeless}")
+  }
 }
 
 // Searches, prints the shortlist and returns the exit code.
