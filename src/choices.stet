@@ -36,9 +36,10 @@ pub fn Halves.of(
   // A size takes one pass over the products, or one for each wheel if it could run out.
   drawer = stock.drawer()
   passes = drawer.owned.values().sum(held => if held < stage_count { Int(held) } else { 1 })
-  affordable = min(limit, effort.left / (2 * passes + 1))
+  per_product = 2 * passes + 1
+  affordable = min(limit, effort.left / per_product)
   products = halves.products(drawer, stage_count, affordable)
-  effort.spend(25_000 + passes * (300 + 2 * (products?.size else affordable + 1)))
+  effort.spend(25_000 + 300 * passes + per_product * (products?.size else affordable + 1))
   Halves { stage_count, products: try products }
 }
 
@@ -69,7 +70,7 @@ pub fn Halves.list(
         if not stock.has(wheels) { continue }
 
         effort.spend(score.cost())
-        podium.offer(score, Choice { drivers: copy drivers, driven, wheels })
+        podium.offer(score, Choice { drivers: copy drivers, driven: copy driven, wheels })
         if stock.has_plenty(wheels) and score.is_below(podium.bar) { podium.bar = score }
       }
     }

@@ -36,6 +36,16 @@ test "too many halves aren't the same as too little effort" {
   expect Halves.of(stock, 3, 9999, edit slight) fails TooLarge {}
 }
 
+test "halves that it can't afford to list aren't taken to be too many" {
+  var effort = Effort(each(100_000, 3_000_000, 10_000_000))
+  expect Halves.of(
+    Stock(Drawer.parse(["971-1000"], [])),
+    6,
+    9_999_999,
+    edit effort,
+  ) fails TooLarge {}
+}
+
 type Small = Int where 1 <= it <= 12
 
 test "every train below the horizon is listed, once and in order" (
