@@ -11,6 +11,7 @@ import ./halves { StageCount }
 import ./pairs { Score }
 import ./plan { Orrery }
 import ./search
+import ./steepness { Demand }
 import ./stock { Stock }
 import ./train { Train }
 
@@ -53,6 +54,7 @@ pub type Sharer {
   halves: Map<StageCount, Halves?> = Map(),
   listings: Map<(Size, StageCount), Frozen<Listing>> = Map(),
   goal: Goal = Goal { wishes: [], most_wheels: 0 },
+  steepness: List<F64> = [],
   stock: Stock,
   chosen: List<Choice?> = [],
   has_skipped: Bool = false,
@@ -82,6 +84,9 @@ fn Sharer.qualifying_bar(self, planet: Size) -> Score {
 // The trains are in the order of the wishes.
 pub fn Sharer.find(edit self, goal: Goal) -> Answer fails TooLarge {
   @goal = goal
+  @steepness = goal.wishes.map(
+    wish => steepness.least(@orrery.planets[wish.planet].target.ratio, wish.below.miss)
+  )
   @stock = @whole
   @chosen = List.filled(goal.wishes.size, none)
   @has_skipped = false
@@ -102,7 +107,12 @@ fn Sharer.share(edit self, take seats: List<Seat>, take spare: Int) -> Bool fail
     // The planet with the fewest choices goes first, since it's the likeliest to run out.
     at = seats.find_min_by(seat => (not seat.has_all, seat.usable.size)) else return true
     seat = seats.remove(at)
-    if @try_length(seat, seats, spare) is some(is_shared) { return is_shared }
+    as_it_is = Demand { ..@demand(seat), more_stages: 0 }
+    if steepness.might_meet(@stock, seats.map(other => @demand(other)) + [as_it_is], spare)
+        and @try_length(seat, seats, spare) is some(is_shared) {
+      return is_shared
+    }
+
     seats.insert(at, Seat { ..seat, usable: [], has_all: true })
   }
 }
@@ -156,11 +166,24 @@ fn Sharer.try_choice(edit self, wish: Size, choice: Choice, others: [Seat], spar
     fails TooLarge {
   @stock.remove(choice.wheels)
   @chosen[wish] = choice
-  if @share(others.map(other => @narrowed(other)), spare) { return true }
+  @effort.spend(1000)
+  if steepness.might_meet(@stock, others.map(other => @demand(other)), spare)
+      and @share(others.map(other => @narrowed(other)), spare) {
+    return true
+  }
 
   @chosen[wish] = none
   @stock.put_back(choice.wheels)
   false
+}
+
+fn Sharer.demand(self, seat: Seat) -> Demand {
+  Demand {
+    steepness: @steepness[seat.wish],
+    stage_count: seat.stage_count,
+    more_stages: @most_stages - seat.stage_count,
+    next_wheels: @extra_wheels(seat),
+  }
 }
 
 // The seat without the trains that want a wheel which has been taken.

@@ -61,10 +61,21 @@ pub fn Stock.smallest(self, count: Int) -> List<Teeth> {
   wheels
 }
 
+// The largest wheels that are left, in falling order.
+pub fn Stock.largest(self, count: Int) -> List<Teeth> {
+  var wheels = List<Teeth>()
+  for teeth in reverse @sizes {
+    if wheels.size == count { break }
+    wheels.grow_by(min(@left[teeth], count - wheels.size), teeth)
+  }
+
+  wheels
+}
+
 test "owned wheels run out, and those that can be cut don't" {
   var stock = Stock(Drawer.parse(["30"], ["10,20x2,30"]))
   expect stock.has([10, 20, 20, 30, 30]) and not stock.has([10, 10]) and not stock.has([11])
-  expect stock.smallest(5) == [10, 20, 20, 30, 30]
+  expect stock.smallest(5) == [10, 20, 20, 30, 30] and stock.largest(2) == [30, 30]
 
   stock.remove([10, 20] + List.filled(plenty, 30))
   expect stock.smallest(2) == [20, 30] and stock.drawer().sizes() == [20, 30]
