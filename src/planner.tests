@@ -128,7 +128,7 @@ test "the plan is the best of every way to share the drawer" (seed: u64) {
 
   // With little room, the lists of trains are cut short and have to be made again.
   for first_room in [1, 3, 4096] {
-    outcome = plan(puzzle.orrery(), puzzle.most_stages, Limits { first_room })
+    outcome = plan(puzzle.orrery(), puzzle.most_stages, Limits { first_room, patience: 0 })
     expect not outcome.stopped_early and outcome.hopeless == hopeless
     expect outcome.trains.map(trains => {
       rank_of(puzzle.read(trains), trains.filter_map(train => train.idler))

@@ -16,12 +16,14 @@ import ./stock { Stock }
 import ./train { Train }
 
 // `first_room` is how many of a planet's trains are listed at first, for each length. If that's too
-// few, the list is made longer, up to `most_room`, which bounds the memory.
+// few, the list is made longer, up to `most_room`, which bounds the memory. `patience` is the
+// effort that a planet's branches may take before the other planets' lists are filled out.
 pub data Limits {
   effort: Size = 30_000_000_000,
   products: Size = search.max_products,
   first_room: Size = 4096,
   most_room: Size = 1 << 19,
+  patience: Size = 4_000_000,
 }
 
 // A planet, by its place in the orrery, and the trains that will do for it.
@@ -136,11 +138,13 @@ fn Sharer.can_lengthen(self, seat: Seat, spare: Int) -> Bool {
 
 // Tries every train of the seat's length. Returns whether the drawer could be shared, or none if
 // that's still open for a longer train.
-fn Sharer.try_length(edit self, take seat: Seat, others: [Seat], spare: Int) -> Bool?
+fn Sharer.try_length(edit self, take seat: Seat, take others: List<Seat>, spare: Int) -> Bool?
     fails TooLarge {
-  var bar = copy @goal.wishes[seat.wish].below, room: Size = 1
+  var bar = copy @goal.wishes[seat.wish].below, room = min(8, @limits.first_room)
   if @goal.most_teeth is some(most) { bar.teeth = most - @least_teeth(others, spare) + 1 }
 
+  start = @effort.left
+  var patience = @limits.patience
   loop {
     for at in seat.usable {
       choice = seat.listing.choices[at]
@@ -149,6 +153,11 @@ fn Sharer.try_length(edit self, take seat: Seat, others: [Seat], spare: Int) -> 
 
       // That left the others all that they could want, so no other train would help them.
       if @stock.has_plenty(choice.item.wheels) { return false }
+
+      if start - @effort.left > patience {
+        @fill_out(edit others, start - @effort.left)
+        patience = 4 * (start - @effort.left)
+      }
     }
 
     if seat.has_all or seat.listing.has_all_below(bar) { return none }
@@ -157,8 +166,21 @@ fn Sharer.try_length(edit self, take seat: Seat, others: [Seat], spare: Int) -> 
       return false
     }
 
-    room = 8 * max(room, seat.usable.size)
+    if room == @limits.most_room { fail TooLarge {} }
+    room = min(8 * max(room, seat.usable.size), @limits.most_room)
     seat = @relisted(seat, bar, room)
+  }
+}
+
+// A list that was cut short has to be made again in every branch that empties it. So once some
+// branches have taken `spent`, a part as much goes on longer lists for the rest to share.
+fn Sharer.fill_out(edit self, edit seats: [Seat], spent: Int) {
+  room = min(spent / 20_000 / (seats.count(seat => not seat.has_all) + 1), @limits.most_room / 8)
+  for edit seat in seats {
+    is_affordable = @halves[seat.stage_count] is some(whole) and 50 * whole.products.size < spent
+    if is_affordable and not seat.has_all and 4 * seat.usable.size < room {
+      seat = @relisted(seat, copy @goal.wishes[seat.wish].below, room)
+    }
   }
 }
 
@@ -195,7 +217,15 @@ fn Sharer.narrowed(edit self, seat: Seat) -> Seat {
 
 // The seat as it would be with the whole drawer.
 fn Sharer.seat(edit self, wish: Size, stage_count: StageCount) -> Seat {
-  listing = @listing(@goal.wishes[wish].planet, stage_count)
+  @seat_from(wish, stage_count, @listing(@goal.wishes[wish].planet, stage_count))
+}
+
+fn Sharer.seat_from(
+  edit self,
+  wish: Size,
+  stage_count: StageCount,
+  listing: Frozen<Listing>,
+) -> Seat {
   Wish { from, below, .. } = @goal.wishes[wish]
   first = listing.choices.partition_point(choice => choice.score.is_below(from))
   end = listing.choices.partition_point(choice => choice.score.is_below(below))
@@ -227,13 +257,11 @@ fn Sharer.listing(edit self, planet: Size, stage_count: StageCount) -> Frozen<Li
 
 // The seat with a fresh list, made from just the wheels that are left.
 fn Sharer.relisted(edit self, seat: Seat, bar: Score, room: Size) -> Seat {
-  if room > @limits.most_room { fail TooLarge {} }
-
   target = @orrery.planets[@goal.wishes[seat.wish].planet].target.ratio
   found = Halves.of(@stock, seat.stage_count, @limits.products, edit @effort)
     else panic("part of the drawer has no more halves than all of it")
   listing = Frozen.of(found.list(@stock, target, bar, room, edit @effort))
-  Seat { ..seat, listing, usable: List.filled_by(listing.choices.size, at => at), has_all: false }
+  @seat_from(seat.wish, seat.stage_count, listing)
 }
 
 // No way to fill the seats, and then to hand out the idlers, gives fewer teeth in all.
