@@ -66,7 +66,7 @@ pub fn Halves.list(
         effort.spend(score.cost() / 4)
         if not score.is_below(podium.bar) { break }
 
-        wheels = (drivers + driven).sorted()
+        wheels = (copy drivers + driven).sorted()
         if not stock.has(wheels) { continue }
 
         effort.spend(score.cost())

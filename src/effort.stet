@@ -14,3 +14,12 @@ pub fn Effort.spend(edit self, units: Size) {
   @count(units)
   if @left == 0 { fail TooLarge {} }
 }
+
+// Takes all but `kept` of what's left, until it's given back.
+pub fn Effort.set_aside(edit self, kept: Size) -> Size {
+  aside = max(@left - kept, 0)
+  @left -= aside
+  aside
+}
+
+pub fn Effort.give_back(edit self, aside: Size) { @left += aside }

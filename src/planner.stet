@@ -26,14 +26,11 @@ type Planner { orrery: read Orrery, sharer: Sharer, outcome: Outcome = Outcome {
 fn Planner.run(edit self) {
   var goal = @sharer.loosest_goal()
   @try_each_alone(edit goal)
-  if @outcome.stopped_early or not @outcome.hopeless.is_empty() or not @meets(goal) { return }
+  if @outcome.stopped_early or not @outcome.hopeless.is_empty() { return }
 
-  loop {
-    goal.most_wheels = @best().sum(found => found.wheel_count()) - 1
-    if not @meets(goal) { break }
-  }
+  @make_simple(edit goal)
+  if @outcome.trains is none { return }
 
-  goal.most_wheels += 1
   for at in 0..goal.wishes.size { @make_accurate(at, edit goal) }
 
   loop {
@@ -51,6 +48,27 @@ fn Planner.try_each_alone(edit self, edit goal: Goal) {
       :unknown => @outcome.stopped_early = true
     }
   }
+}
+
+// Finds the fewest wheels, and holds the goal to that. Working down soon gives a good plan, in case
+// the search has to stop. But working up is quicker at the end, as few wheels leave few choices.
+fn Planner.make_simple(edit self, edit goal: Goal) {
+  var least = 0  // No plan has fewer.
+
+  aside = @sharer.effort.set_aside(@sharer.effort.left / 3)
+  {
+    while @meets(goal) {
+      goal.most_wheels = @best().sum(found => found.wheel_count()) - 1
+    }
+
+    least = goal.most_wheels + 1
+  } catch TooLarge(_) {}
+
+  @sharer.effort.give_back(aside)
+
+  most = goal.most_wheels
+  goal.most_wheels = least
+  while goal.most_wheels <= most and not @meets(goal) { goal.most_wheels += 1 }
 }
 
 // Finds the planet's least miss, and holds it to that from then on.

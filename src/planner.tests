@@ -121,6 +121,11 @@ fn Puzzle.read(self, trains: [Train]) -> List<Layout> {
   List.filled_by(trains.size, at => @layout(at, Train { ..trains[at], idler: none }.wheels()))
 }
 
+fn Puzzle.rank(self, outcome: Outcome) -> Rank? {
+  trains = try outcome.trains
+  rank_of(@read(trains), trains.filter_map(train => train.idler))
+}
+
 test "the plan is the best of every way to share the drawer" (seed: u64) {
   set_time_limit(120s)
   puzzle = Puzzle(seed)
@@ -130,9 +135,7 @@ test "the plan is the best of every way to share the drawer" (seed: u64) {
   for first_room in [1, 3, 4096] {
     outcome = plan(puzzle.orrery(), puzzle.most_stages, Limits { first_room, patience: 0 })
     expect not outcome.stopped_early and outcome.hopeless == hopeless
-    expect outcome.trains.map(trains => {
-      rank_of(puzzle.read(trains), trains.filter_map(train => train.idler))
-    }) == best
+    expect puzzle.rank(outcome) == best
   }
 }
 
@@ -149,7 +152,7 @@ test "a search that's cut short says so, and has no train that a simpler one cou
   limits.push(Limits { first_room: 2, most_room: 8 })
   for limit in limits {
     outcome = plan(orrery, stages, limit)
-    expect outcome.stopped_early or outcome == finished
+    expect outcome.stopped_early or puzzle.rank(outcome) == puzzle.rank(finished)
     expect outcome.hopeless.all(name => finished.hopeless.has(name))
 
     trains = outcome.trains else continue

@@ -51,7 +51,7 @@ pub type Sharer {
   orrery: read Orrery,
   most_stages: StageCount,
   limits: Limits,
-  effort: Effort,
+  pub effort: Effort,
   whole: Stock,
   halves: Map<StageCount, Halves?> = Map(),
   listings: Map<(Size, StageCount), Frozen<Listing>> = Map(),
@@ -76,7 +76,7 @@ pub fn Sharer.loosest_goal(self) -> Goal {
     below: @qualifying_bar(planet),
   })
 
-  Goal { wishes, most_wheels: @whole.wheel_count() }
+  Goal { wishes, most_wheels: min(@whole.wheel_count(), stock.plenty) }
 }
 
 fn Sharer.qualifying_bar(self, planet: Size) -> Score {
