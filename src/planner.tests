@@ -23,9 +23,11 @@ fn Puzzle.new(seed: u64) -> Puzzle {
   if rng.below(4) == 0 { supply[Teeth(2 + rng.below(9))] = cuttable }
 
   ratios = [10, 15, 20, 24, 30, 37, 40, 45, 60, 71, 90, 120, 225]
-  wanted = List.filled_by(1 + rng.below(3), _ => {
+  var wanted = List.filled_by(1 + rng.below(3), _ => {
     (ratios[rng.below(ratios.size)], Direction.all[rng.below(2)])
   })
+
+  if rng.below(4) == 0 { wanted[0] = wanted[wanted.size - 1] }
 
   Puzzle { wanted, tolerance: 1 + rng.below(5), supply, most_stages: StageCount(1 + rng.below(3)) }
 }

@@ -8,7 +8,7 @@ import ./drift
 import ./effort { Effort, TooLarge }
 import ./fraction { Fraction }
 import ./halves { StageCount }
-import ./pairs { Score }
+import ./pairs { Score, Scored }
 import ./plan { Orrery }
 import ./search
 import ./steepness { Demand }
@@ -57,6 +57,7 @@ pub type Sharer {
   listings: Map<(Size, StageCount), Frozen<Listing>> = Map(),
   goal: Goal = Goal { wishes: [], most_wheels: 0 },
   steepness: List<F64> = [],
+  kinds: List<Size> = [],
   stock: Stock,
   chosen: List<Choice?> = [],
   has_skipped: Bool = false,
@@ -89,6 +90,12 @@ pub fn Sharer.find(edit self, goal: Goal) -> Answer fails TooLarge {
   @steepness = goal.wishes.map(
     wish => steepness.least(@orrery.planets[wish.planet].target.ratio, wish.below.miss)
   )
+  asked = goal.wishes.map(wish => {
+    planet = @orrery.planets[wish.planet]
+    (planet.target.ratio, planet.direction, wish.from, wish.below)
+  })
+
+  @kinds = asked.map(kind => asked.find(kind) else panic("it's in the list"))
   @stock = @whole
   @chosen = List.filled(goal.wishes.size, none)
   @has_skipped = false
@@ -115,7 +122,10 @@ fn Sharer.share(edit self, take seats: List<Seat>, take spare: Int) -> Bool fail
       return is_shared
     }
 
-    seats.insert(at, Seat { ..seat, usable: [], has_all: true })
+    seats.insert(at, seat)
+    for edit other in seats {
+      if @are_twins(seat, other) { other = Seat { ..other, usable: [], has_all: true } }
+    }
   }
 }
 
@@ -149,7 +159,7 @@ fn Sharer.try_length(edit self, take seat: Seat, take others: List<Seat>, spare:
     for at in seat.usable {
       choice = seat.listing.choices[at]
       if not choice.score.is_below(bar) { return none }
-      if @try_choice(seat.wish, choice.item, others, spare) { return true }
+      if @try_choice(seat, choice, others, spare) { return true }
 
       // That left the others all that they could want, so no other train would help them.
       if @stock.has_plenty(choice.item.wheels) { return false }
@@ -184,19 +194,39 @@ fn Sharer.fill_out(edit self, edit seats: [Seat], spent: Int) {
   }
 }
 
-fn Sharer.try_choice(edit self, wish: Size, choice: Choice, others: [Seat], spare: Int) -> Bool
-    fails TooLarge {
-  @stock.remove(choice.wheels)
-  @chosen[wish] = choice
+fn Sharer.try_choice(
+  edit self,
+  seat: Seat,
+  choice: Scored<Choice>,
+  others: [Seat],
+  spare: Int,
+) -> Bool fails TooLarge {
   @effort.spend(1000)
-  if steepness.might_meet(@stock, others.map(other => @demand(other)), spare)
-      and @share(others.map(other => @narrowed(other)), spare) {
-    return true
+  @stock.remove(choice.item.wheels)
+  @chosen[seat.wish] = choice.item
+  if steepness.might_meet(@stock, others.map(other => @demand(other)), spare) {
+    var seats = others.map(other => @narrowed(other))
+    for edit other in seats {
+      if @are_twins(seat, other) { other.drop_below(choice.score) }
+    }
+
+    if @share(seats, spare) { return true }
   }
 
-  @chosen[wish] = none
-  @stock.put_back(choice.wheels)
+  @chosen[seat.wish] = none
+  @stock.put_back(choice.item.wheels)
   false
+}
+
+// Twins could swap their trains, so it's enough to try the ways in which the one that chooses first
+// has the shorter train, or else the better.
+fn Sharer.are_twins(self, a: Seat, b: Seat) -> Bool {
+  a.stage_count == b.stage_count and @kinds[a.wish] == @kinds[b.wish]
+}
+
+fn Seat.drop_below(edit self, score: Score) {
+  better = @usable.partition_point(at => @listing.choices[at].score.is_below(score))
+  @usable.remove_range(0, better)
 }
 
 fn Sharer.demand(self, seat: Seat) -> Demand {

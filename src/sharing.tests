@@ -40,3 +40,8 @@ test "a length that's too large to search isn't taken to have no train" {
   expect shared(wanted, "10,11,20,22", Limits { products: 4 }) == "unknown"
   expect shared(wanted, "10,11,20,22", Limits { effort: 1000 }) fails TooLarge {}
 }
+
+test "planets that ask for the same aren't tried in every order" {
+  twins = List.filled(12, (Fraction(1, 1), Direction.opposite))
+  expect shared(twins, "20-30x2,41,43,47", Limits { effort: 1_000_000_000 }) == "impossible"
+}
