@@ -295,24 +295,39 @@ fn Sharer.relisted(edit self, seat: Seat, bar: Score, room: Size) -> Seat {
 }
 
 // No way to fill the seats, and then to hand out the idlers, gives fewer teeth in all.
-fn Sharer.least_teeth(self, seats: [Seat], spare: Int) -> Int {
-  var teeth = 0, unknown_wheels = spare
+fn Sharer.least_teeth(edit self, seats: [Seat], spare: Int) -> Int {
+  @effort.spend(1000 + 15 * seats.sum(seat => seat.usable.size))
+  var chosen_teeth = 0, wheels_to_come = spare
   for wish, chosen in @chosen {
     choice = chosen else continue
-    teeth += total(choice.wheels)
-    unknown_wheels += Int(@needs_idler(wish, choice.drivers.size))
+    chosen_teeth += total(choice.wheels)
+    wheels_to_come += Int(@needs_idler(wish, choice.drivers.size))
   }
 
+  wheels_to_come += seats.sum(seat => @wheel_count(seat.wish, seat.stage_count))
+  smallest = @stock.smallest(wheels_to_come)
+
+  // At best, each planet gets its first choice, and the other wheels are the smallest. Or at best
+  // all the wheels are the smallest, apart from the teeth that a planet's must have beyond theirs.
+  var first_choices = 0, other_wheels = smallest.size, beyond = 0
   for seat in seats {
-    if not @can_lengthen(seat, spare) and seat.usable.first() is some(best) {
-      teeth += seat.listing.choices[best].score.teeth
-      unknown_wheels += Int(@needs_idler(seat.wish, seat.stage_count))
-    } else {
-      unknown_wheels += @wheel_count(seat.wish, seat.stage_count)
+    first = seat.usable.first() else continue
+    if @can_lengthen(seat, spare) { continue }
+
+    first_choices += seat.listing.choices[first].score.teeth
+    other_wheels -= 2 * seat.stage_count
+    if seat.has_all {
+      beyond += seat.least_teeth_beyond(smallest[smallest.size - 1])
     }
   }
 
-  teeth + total(@stock.smallest(unknown_wheels))
+  chosen_teeth + max(first_choices + total(smallest[..other_wheels]), total(smallest) + beyond)
+}
+
+// The fewest teeth that one of the seat's trains has, counting only each wheel's teeth past `size`.
+fn Seat.least_teeth_beyond(self, size: Int) -> Int {
+  totals = @usable.map(at => @listing.choices[at].item.wheels.sum(teeth => max(teeth - size, 0)))
+  totals.min() else panic("the seat has a train")
 }
 
 // Idlers are handed out last, in the planets' order, each the smallest wheel that's left.
