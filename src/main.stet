@@ -2,6 +2,7 @@
 import cli
 import io
 import system
+import ./catalog { Limits }
 import ./drawer { Drawer }
 import ./exact { Exact, Period, Years }
 import ./halves { StageCount }
@@ -11,7 +12,6 @@ import ./planner
 import ./recheck { Candidate, Request }
 import ./report
 import ./search
-import ./sharing { Limits }
 import ./shortlist { Shortlist }
 import ./train { Train }
 

@@ -1,10 +1,11 @@
 // Finds the best plan. It takes the ways to be better in their order: fewer wheels, then each
 // planet's accuracy, then fewer teeth. It asks for a better plan in that way until there's none.
+import ./catalog { Limits }
 import ./effort { TooLarge }
 import ./halves { StageCount }
 import ./pairs { Score }
 import ./plan { Orrery }
-import ./sharing { Goal, Limits, Sharer }
+import ./sharing { Goal, Sharer }
 import ./train { Train }
 
 // `trains` is the best plan that was found, in the planets' order. `hopeless` names the planets
