@@ -5,6 +5,7 @@
 import ./assemble { total }
 import ./catalog { Catalog, Limits }
 import ./choices { Choice, Listing }
+import ./drawer { Teeth }
 import ./effort { Effort, TooLarge }
 import ./fraction { Fraction }
 import ./halves { StageCount }
@@ -136,14 +137,20 @@ fn Sharer.try_length(edit self, take seat: Seat, take others: List<Seat>, spare:
 
   (limits, start) = (@catalog.limits, @effort.left)
   var room = min(8, limits.first_room), patience = limits.patience
+  var tried = Set<List<Teeth>>()
   loop {
     for at in seat.usable {
       choice = seat.listing.choices[at]
       if not choice.score.is_below(bar) { return none }
-      if @try_choice(seat, choice, others, spare) { return true }
 
-      // That left the others all that they could want, so no other train would help them.
-      if @stock.has_plenty(choice.item.wheels) { return false }
+      // The others only care which scarce wheels it takes. If that's none, no train would help
+      // them.
+      @effort.spend(300)
+      scarce = @stock.scarce(choice.item.wheels)
+      if tried.has(scarce) { continue }
+      if @try_choice(seat, choice, others, spare) { return true }
+      if scarce.is_empty() { return false }
+      tried.add(scarce)
 
       if start - @effort.left > patience {
         @fill_out(edit others, start - @effort.left)

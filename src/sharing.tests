@@ -3,8 +3,13 @@ import ./helpers { orrery_of }
 import ./train { Direction }
 
 // Exact trains for these ratios: the wheels of each, or what was answered in their place.
-fn shared(wanted: [(Fraction, Direction)], own: Str, limits: Limits = Limits {}) -> Text {
-  orrery = orrery_of(wanted, Fraction(1, 1_000_000), Drawer.parse([], [own]))
+fn shared(
+  wanted: [(Fraction, Direction)],
+  own: Str,
+  limits: Limits = Limits {},
+  cut: [Text] = [],
+) -> Text {
+  orrery = orrery_of(wanted, Fraction(1, 1_000_000), Drawer.parse(cut, [own]))
   var sharer = Sharer(orrery, 3, limits)
   match sharer.find(sharer.loosest_goal()) {
     :found(trains) => "{trains.map(found => found.wheels())}"
@@ -44,4 +49,11 @@ test "a length that's too large to search isn't taken to have no train" {
 test "planets that ask for the same aren't tried in every order" {
   twins = List.filled(12, (Fraction(1, 1), Direction.opposite))
   expect shared(twins, "20-30x2,41,43,47", Limits { effort: 1_000_000_000 }) == "impossible"
+}
+
+test "trains that take the same scarce wheels aren't each tried" {
+  // Both need the only 7, and each has many ways to use it.
+  wanted: List<(Fraction, Direction)> = [(Fraction(7, 8), :same), (Fraction(7, 6), :same)]
+  limits = Limits { first_room: 9, effort: 30_000_000 }
+  expect shared(wanted, "7", limits, ["8-12,15,16,18,20,24,25,27,30,32,36,40"]) == "impossible"
 }

@@ -38,8 +38,11 @@ pub fn Stock.has(self, wheels: [Teeth]) -> Bool {
 }
 
 // Whether taking these leaves all that any other planet could want.
-pub fn Stock.has_plenty(self, wheels: [Teeth]) -> Bool {
-  wheels.all(teeth => @left[teeth] >= plenty)
+pub fn Stock.has_plenty(self, wheels: [Teeth]) -> Bool { @scarce(wheels).is_empty() }
+
+// Those of the wheels that another planet could be left short of.
+pub fn Stock.scarce(self, wheels: [Teeth]) -> List<Teeth> {
+  wheels.filter(teeth => @left[teeth] < plenty)
 }
 
 pub fn Stock.remove(edit self, wheels: [Teeth]) {
@@ -79,7 +82,7 @@ test "owned wheels run out, and those that can be cut don't" {
 
   stock.remove([10, 20] + List.filled(plenty, 30))
   expect stock.smallest(2) == [20, 30] and stock.drawer().sizes() == [20, 30]
-  expect stock.has_plenty([30]) and not stock.has_plenty([20, 30])
+  expect stock.has_plenty([30]) and stock.scarce([20, 30]) == [20]
 
   stock.put_back([20])
   expect stock.has([20, 20])
