@@ -233,7 +233,7 @@ fn Sharer.seat_from(
 }
 
 fn Sharer.narrowed(edit self, seat: Seat) -> Seat {
-  @effort.spend(200 + 15 * seat.usable.size)
+  @effort.spend(100 + 30 * seat.usable.size)
   seat.narrowed(@stock)
 }
 
