@@ -1,6 +1,6 @@
 // Lists the trains of one length that a planet could have, the best first.
 import ./assemble { total }
-import ./drawer { Teeth }
+import ./drawer { Teeth, is_rising }
 import ./effort { Effort }
 import ./fraction { Fraction }
 import ./halves { StageCount }
@@ -90,6 +90,8 @@ fn Halves.ways(
   sizes: [Teeth],
   edit effort: Effort,
 ) -> List<List<Teeth>> {
+  proved require is_rising(sizes)
+
   var ways = halves.factorings(product, @stage_count, sizes, edit effort)
   effort.spend(200 * (ways.size + 1))
   ways.retain(way => stock.has(way))

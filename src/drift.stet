@@ -40,6 +40,8 @@ pub fn tolerance(target: Target, years: Fraction) -> Fraction {
       keeps_place(target, ratio, years.value())
         == ratio.distance(target.ratio.value()).is_at_most(result.value())
     }
+  } by {
+    drift_is_within_a_degree(target, ratio, years.value())
   }
 
   target.shaft.over(days_in_year).over(years.times(360))

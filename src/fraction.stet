@@ -32,6 +32,9 @@ pub fn Fraction.compare(self, other: Fraction) -> Int {
 }
 
 pub fn Fraction.plus(self, other: Fraction) -> Fraction {
+  claim result.top() == @top() * other.bottom() + other.top() * @bottom()
+  claim result.bottom() == @bottom() * other.bottom()
+
   Fraction {
     numerator: @numerator.mul(other.denominator).add(other.numerator.mul(@denominator)),
     denominator: @denominator.mul(other.denominator),

@@ -54,6 +54,23 @@ spec fn Options.asks_for(self, request: Request) -> Bool {
     and (request.direction == :opposite) == @opposite
 }
 
+// Whether the orrery has just the planets, the directions and the years that the options ask for.
+spec fn Options.asks_to_plan(self, orrery: Orrery) -> Bool {
+  @keep is some(years)
+    and exact.is_entered_as(orrery.years, years)
+    and orrery.planets.size == @planet.size
+    and every at, planet in orrery.planets { @describes(planet, @planet[at]) }
+}
+
+spec fn Options.describes(self, planet: Planet, text: Text) -> Bool {
+  exact.is_entered_as(planet.target.shaft, @shaft) and any named: planets.Named {
+    named.is_written_as(text)
+      and planet.name == named.name
+      and exact.is_entered_as(planet.target.planet, named.period)
+      and (planet.direction == :opposite) == (named.is_reversed != @opposite)
+  }
+}
+
 fn main() -> u8 {
   claim never uses report.report except [recommend]
   claim before recommend(request, most_stages) {
@@ -62,6 +79,16 @@ fn main() -> u8 {
         and most_stages == options.stages
         and Drawer.parse(options.cut, options.own) returns wheels
         and identical(request.drawer, wheels)
+    }
+  }
+
+  claim never uses report.plan_report except [propose]
+  claim before propose(orrery, most_stages, _) {
+    any cli.read<Options>(_, _, _, _, _) returned options {
+      options.asks_to_plan(orrery)
+        and most_stages == options.stages
+        and Drawer.parse(options.cut, options.own) returns wheels
+        and identical(orrery.drawer, wheels)
     }
   }
 
@@ -90,6 +117,10 @@ fn answer(options: Options, wheels: Drawer) -> u8 {
 }
 
 fn read_orrery(options: Options, years: Years, wheels: Drawer) -> Orrery {
+  claim if succeeds and options.keep == years {
+    options.asks_to_plan(result) and identical(result.drawer, wheels)
+  }
+
   wanted = planets.parse_named(options.planet).map(named => Planet {
     name: named.name,
     target: exact.read_target(named.period, options.shaft),
@@ -101,6 +132,24 @@ fn read_orrery(options: Options, years: Years, wheels: Drawer) -> Orrery {
 
 // Searches, prints the plan and returns the exit code.
 fn propose(orrery: Orrery, most_stages: StageCount, limits: Limits = Limits {}) -> u8 {
+  // No plan is shown unless it can be built at once, and every planet in it keeps its place.
+  claim before report.plan_report(shown) {
+    identical(shown.orrery, orrery) and orrery.is_built_by(shown.entries.map(entry => entry.train))
+  }
+
+  claim if result == 0 {
+    any report.plan_report(_) returned text { Console.print(text.trim_end()) called }
+  } else {
+    Console.print never called
+  }
+
+  // A search that stopped early never passes for one that showed there's no plan.
+  claim if result == no_train {
+    any planner.plan(_, _, _) returned outcome {
+      outcome.trains is none and not outcome.stopped_early
+    }
+  }
+
   outcome = planner.plan(orrery, most_stages, limits)
   trains = outcome.trains else return explain_no_plan(outcome)
   checked = Plan.of(orrery, with_reduced_ratios(trains))

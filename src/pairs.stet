@@ -3,6 +3,9 @@
 import ./effort { Effort }
 import ./fraction { Fraction }
 import ./halves { StageCount }
+import ./rational { Rational }
+
+part proofs/pairs
 
 // Lower is better. The miss decides, and then the teeth.
 pub data Score { miss: Fraction, teeth: Int }
@@ -95,14 +98,51 @@ type Window { low: Int, high: Int, scale: Int }
 
 // It's rounded outward, so it has every ratio of two Ints that's within `miss` of the target.
 fn Window.around(target: Fraction, miss: Fraction) -> Window {
-  top = target.plus(miss)
-  scale = max(Int.max_value() / above(top), 1)
-  low = if miss.compare(target) < 0 { above(target.distance(miss).times(scale)) - 1 } else { 0 }
-  Window { low, high: above(top.times(scale)), scale }
+  require target.is_positive() and miss.numerator.sign() >= 0
+  claim every pair: Pair {
+    if pair.is_within(miss, target) {
+      not result.is_above(pair.drivers, pair.driven)
+        and not result.is_below(pair.drivers, pair.driven)
+    }
+  } by {
+    low_end_is_safe(pair, target, miss, result.low, result.scale)
+    high_end_is_safe(pair, target, miss, result.high, result.scale)
+  }
+
+  (high, scale) = high_end(target.plus(miss))
+  Window { low: low_end(target, miss, scale), high, scale }
+}
+
+// The scale is the largest that leaves room for the high end in an Int.
+fn high_end(end: Fraction) -> (Int, Int) {
+  proved require end.top() >= 0
+  claim result.1 > 0
+  claim end.value().is_at_most(Rational { top: result.0, bottom: result.1 })
+    or result == (Int.max_value(), 1)
+
+  scale = max(Int.max_value() / above(end), 1)
+  prove scale == 1 or end.top() * scale <= Int.max_value() * end.bottom() by {
+    prove scale == 1 or end.top() * scale <= above(end) * scale * end.bottom()
+  }
+
+  (above(end.times(scale)), scale)
+}
+
+fn low_end(target: Fraction, miss: Fraction, scale: Int) -> Int {
+  proved require scale > 0
+  claim result == 0 or Rational { top: result, bottom: scale }.is_at_most(difference(target, miss))
+
+  if miss.compare(target) < 0 { above(target.distance(miss).times(scale)) - 1 } else { 0 }
 }
 
 // The next whole number up. The largest Int stands for any that's larger, as no ratio is above it.
-fn above(number: Fraction) -> Int { number.floor().add_int(1).to_int() else Int.max_value() }
+fn above(number: Fraction) -> Int {
+  proved require number.top() >= 0
+  claim result > 0 and (result - 1) * number.bottom() <= number.top()
+  claim number.top() < result * number.bottom() or result == Int.max_value()
+
+  number.floor().add_int(1).to_int() else Int.max_value()
+}
 
 fn Window.is_above(self, drivers: Int, driven: Int) -> Bool {
   i128(drivers) * @scale < i128(@low) * driven

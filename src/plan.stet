@@ -48,15 +48,55 @@ pub fn Plan.of(orrery: Orrery, candidates: [Candidate]) -> Plan? {
 
   var entries = List<Survivor>()
   for at, planet in orrery.planets {
-    entry = try orrery.request_for(planet).recheck(candidates[at])
-    if entry.miss.compare(drift.tolerance(planet.target, orrery.years)) > 0 { return none }
-    entries.push(entry)
+    invariant entries.size == at and every earlier, entry in entries {
+      entry.train == candidates[earlier].train
+        and orrery.qualifies(orrery.planets[earlier], entry.train)
+        and orrery.request_for(orrery.planets[earlier]).is_met_by(entry)
+    }
+
+    entries.push(try orrery.recheck(planet, candidates[at]))
   }
 
   if not orrery.drawer.can_supply(wheels_of(entries)) { return none }
   Plan { orrery, entries }
 }
 
+fn Orrery.recheck(self, planet: Planet, candidate: Candidate) -> Survivor? {
+  claim if result is some(entry) {
+    entry.train == candidate.train
+      and @qualifies(planet, entry.train)
+      and @request_for(planet).is_met_by(entry)
+  }
+
+  entry = try @request_for(planet).recheck(candidate)
+  if entry.train.ratio()
+        .distance(planet.target.ratio)
+        .compare(drift.tolerance(planet.target, @years))
+      > 0 {
+    return none
+  }
+
+  entry
+}
+
 pub fn Plan.wheels(self) -> List<Teeth> { wheels_of(@entries) }
 
-fn wheels_of(entries: [Survivor]) -> List<Teeth> { entries.flat_map(entry => entry.train.wheels()) }
+fn wheels_of(entries: [Survivor]) -> List<Teeth> {
+  claim are_parts_of(result, entries.map(entry => entry.train))
+
+  var wheels = List<Teeth>()
+  for at, entry in entries {
+    invariant are_parts_of(wheels, entries[..at].map(earlier => earlier.train))
+
+    wheels.append(entry.train.wheels())
+  }
+
+  wheels
+}
+
+spec fn are_parts_of(wheels: [Teeth], trains: [Train]) -> Bool {
+  every size: Teeth {
+    wheels.count(wheel => wheel == size)
+      == trains.flat_map(train => train.parts()).count(wheel => wheel == size)
+  }
+}

@@ -22,8 +22,18 @@ pub fn parse_single(texts: [Text]) -> Period {
 
 pub data Named { name: Text, period: Period, is_reversed: Bool }
 
+pub spec fn Named.is_written_as(self, text: [u8]) -> Bool {
+  text.cut('=') is (name, some(days))
+    and name == @name.bytes
+    and days == if @is_reversed { ['-'] + @period.bytes } else { @period.bytes }
+}
+
 // The planets of a plan, each as in "Mars=686.98" or "Nodes=-6798.38".
 pub fn parse_named(texts: [Text]) -> List<Named> {
+  claim if succeeds {
+    result.size == texts.size and every at, planet in result { planet.is_written_as(texts[at]) }
+  }
+
   if texts.size > max_planets { fail Mistake.too_many }
 
   var planets = List<Named>()
@@ -37,6 +47,8 @@ pub fn parse_named(texts: [Text]) -> List<Named> {
 }
 
 fn parse_one(text: Str) -> Named {
+  claim if succeeds { result.is_written_as(text) }
+
   (name, some(days)) = text.cut('=') else fail Mistake.no_name
   if name.is_empty() { fail Mistake.no_name }
   if name.has_controls() { fail Mistake.bad_name }

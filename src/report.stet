@@ -34,14 +34,21 @@ fn heading(request: Request) -> Text {
 }
 
 pub fn plan_report(plan: Plan) -> Text {
-  var text = ""
-  for at, planet in plan.orrery.planets {
-    text.add("{planet.name}, {turning(planet.direction)}")
-    text.add(paragraph(plan.orrery.request_for(planet), plan.entries[at]))
-    text.add("\n")
-  }
+  // Every planet is shown once and in order, with its own train.
+  claim result
+    == range_list(0, plan.entries.size).flat_map(at => planet_paragraph(plan, at).bytes)
+      + parts_list(plan)
+      + footnote
 
+  var text = ""
+  for at in 0..plan.entries.size { text.add(planet_paragraph(plan, at)) }
   text + parts_list(plan) + footnote
+}
+
+fn planet_paragraph(plan: Plan, at: Int) -> Text {
+  planet = plan.orrery.planets[at]
+  train = paragraph(plan.orrery.request_for(planet), plan.entries[at])
+  "{planet.name}, {turning(planet.direction)}{train}\n"
 }
 
 // Owned wheels of a size are used up before any of that size is cut.

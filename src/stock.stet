@@ -1,5 +1,5 @@
 // What's left in the drawer while it's being shared out, in a form that's quick to take from.
-import ./drawer { Drawer, Teeth, max_teeth }
+import ./drawer { Drawer, Teeth, is_rising, max_teeth }
 import ./halves { max_stages }
 import ./plan { max_planets }
 
@@ -8,6 +8,7 @@ pub const plenty = max_planets * (2 * max_stages + 1)
 
 // `sizes` are the drawer's, including those that have run out.
 pub type Stock { left: List<Int>, sizes: List<Teeth> }
+  claim is_rising(@sizes)
 
 // There's still plenty of a size that can be cut, whatever has been taken.
 pub fn Stock.new(drawer: Drawer) -> Stock {
@@ -19,7 +20,11 @@ pub fn Stock.new(drawer: Drawer) -> Stock {
 
 pub fn Stock.wheel_count(self) -> Int { @left.sum() }
 
-pub fn Stock.sizes_left(self) -> List<Teeth> { @sizes.filter(teeth => @left[teeth] > 0) }
+pub fn Stock.sizes_left(self) -> List<Teeth> {
+  claim is_rising(result)
+
+  @sizes.filter(teeth => @left[teeth] > 0)
+}
 
 pub fn Stock.drawer(self) -> Drawer {
   Drawer { owned: Map.of(@sizes_left(), teeth => (teeth, Size(@left[teeth]))) }

@@ -20,6 +20,24 @@ proof fn drift_grows_evenly(target: Target, ratio: Rational, limit: Rational, da
   )
 }
 
+proof fn drift_is_within_a_degree(target: Target, ratio: Rational, years: Rational) {
+  spec miss = ratio.distance(target.ratio.value())
+
+  require ratio.bottom > 0, years.bottom > 0, years.top > 0
+
+  claim keeps_place(target, ratio, years)
+    == (miss.top * target.shaft.bottom() * years.top * 131_490
+      <= miss.bottom * target.shaft.top() * years.bottom)
+
+  days = years.times(Rational { top: 36_525, bottom: 100 })
+  degrees_follow_from_miss(target, ratio, days)
+  rational.equals_keep_order(
+    degrees_off(target, ratio, days),
+    days.times(miss.times(whole(360)).over(target.shaft.value())),
+    whole(1),
+  )
+}
+
 proof fn degrees_follow_from_miss(target: Target, ratio: Rational, days: Rational) {
   require ratio.bottom > 0, days.bottom > 0, days.top >= 0
   claim degrees_off(target, ratio, days).equals(
