@@ -19,9 +19,6 @@ proof fn low_end_is_safe(pair: Pair, target: Fraction, miss: Fraction, low: Int,
 
   ratio = Rational { top: pair.drivers, bottom: pair.driven }
   prove end.is_at_most(ratio)
-  if low != 0 {
-    rational.order_is_transitive(Rational { top: low, bottom: scale }, end, ratio)
-  }
 }
 
 proof fn high_end_is_safe(pair: Pair, target: Fraction, miss: Fraction, high: Int, scale: Int) {
