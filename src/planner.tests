@@ -32,6 +32,19 @@ fn Puzzle.new(seed: u64) -> Puzzle {
   Puzzle { wanted, tolerance: 1 + rng.below(5), supply, most_stages: StageCount(1 + rng.below(3)) }
 }
 
+// More planets, whose trains all have to be exact, so that the teeth decide.
+fn Puzzle.tied(edit rng: random.Rng) -> Puzzle {
+  var supply = Map<Teeth, Int>()
+  sizes: List<Teeth> = [2, 3, 4, 5, 6, 7, 8, 9, 10, 12, 14, 15, 18, 20]
+  most_stages = StageCount(1 + rng.below(2))
+  count = if most_stages == 1 { 4 + rng.below(2) } else { 2 + rng.below(2) }
+  for _ in 0..4 * count + rng.below(3) { supply.increment(sizes[rng.below(sizes.size)]) }
+
+  ratios = [15, 20, 24, 30, 40, 45, 60, 90, 120]
+  wanted = List.filled_by(count, _ => (ratios[rng.below(ratios.size)], Direction.all[rng.below(2)]))
+  Puzzle { wanted, tolerance: 0, supply, most_stages }
+}
+
 fn Puzzle.orrery(self) -> Orrery {
   var drawer = Drawer {}
   for teeth, held in @supply {
@@ -39,7 +52,8 @@ fn Puzzle.orrery(self) -> Orrery {
   }
 
   wanted = @wanted.map(((sixtieths, direction)) => (Fraction(sixtieths, 60), direction))
-  orrery_of(wanted, Fraction(@tolerance, 60), drawer)
+  tolerance = if @tolerance == 0 { Fraction(1, 1_000_000) } else { Fraction(@tolerance, 60) }
+  orrery_of(wanted, tolerance, drawer)
 }
 
 // The model tries every train for every planet, and uses none of the planner's code. A layout's
@@ -128,9 +142,7 @@ fn Puzzle.rank(self, outcome: Outcome) -> Rank? {
   rank_of(@read(trains), trains.filter_map(train => train.idler))
 }
 
-test "the plan is the best of every way to share the drawer" (seed: u64) {
-  set_time_limit(120s)
-  puzzle = Puzzle(seed)
+fn expect_best(puzzle: Puzzle) {
   (best, hopeless) = (puzzle.best_rank([], puzzle.supply), puzzle.hopeless())
 
   // With little room, the lists of trains are cut short and have to be made again.
@@ -139,6 +151,22 @@ test "the plan is the best of every way to share the drawer" (seed: u64) {
     expect not outcome.stopped_early and outcome.hopeless == hopeless
     expect puzzle.rank(outcome) == best
   }
+}
+
+test "the plan is the best of every way to share the drawer" (seed: u64) {
+  set_time_limit(120s)
+  expect_best(Puzzle(seed))
+}
+
+test "of every way that's exact, the plan has the fewest teeth" (seed: u64) {
+  set_time_limit(120s)
+  var rng = random.new(seed)
+  for _ in 0..20 { expect_best(Puzzle.tied(edit rng)) }
+}
+
+// Each of these catches a slip in the pruning that few drawn puzzles do.
+test "the plan is the best for some rare puzzles" {
+  expect_best(Puzzle(each(2_706_844_689, 17_806_383_548_435_942_376, 7_188_870_166_136_681_910)))
 }
 
 test "a search that's cut short says so, and has no train that a simpler one could replace" (
