@@ -2,7 +2,8 @@
 
 Give it a planet's period, the time that one turn of the driving shaft stands for, and the wheels
 that you can cut or already own. It lists the best train for each count of wheels, shows which wheel
-meshes with which, and says how long the planet takes to drift a degree.
+meshes with which, and says how long the planet takes to drift a degree. With `--keep`, it
+plans a whole orrery from one drawer instead.
 
 Build it with `stet build`, which needs Python 3.11 or later and a C compiler. That writes tmp/main,
 and a folder tmp/main.foreign that has to stay beside it. This is Mercury, from a shaft that turns
@@ -34,6 +35,7 @@ And this is the Moon, from a daily shaft and a drawer of old wheels:
 | `--own 20,48x2,60` | Wheels that you have: one 20, two 48s and one 60. Use it with `--cut`, or alone. |
 | `--opposite` | The planet turns the opposite way to the shaft. Without it, they turn the same way. |
 | `--stages N` | The most pairs of wheels in a train, from 1 to 6. The default is 4. |
+| `--keep YEARS` | Asks for a plan, in which every planet keeps within a degree for this long. |
 
 A train is **simpler** if it has fewer wheels, counting its idler. A longer train is only listed if
 it's more accurate than all the shorter ones. Between equals, the one with the fewest teeth wins.
@@ -46,6 +48,46 @@ slowest drawer known takes up to half a minute: dozens of single wheels, all pri
 It exits with 1 if there are too few wheels for any train, with 2 for a mistake in the options, and
 with 3 if a result failed its recheck, which would be a bug.
 
+## Planning a whole orrery
+
+With `--keep`, give one to twelve planets, each as `NAME=DAYS`. The other options serve them all,
+and a minus sign before a planet's days reverses its direction.
+
+    $ tmp/main --planet Mars=686.98 --planet Venus=224.701 --shaft 365.25636 --keep 5 \
+        --own 12,18,25,35,38,42,50,60,79
+    Mars, the same way round
+    4 wheels: gains 1° in 8.79 years
+      ratio 133/250, period about 686.572105263 days
+      38  on the shaft  drives  50  on arbor A
+      42  on arbor A    drives  60  on the planet
+
+    Venus, the same way round
+    4 wheels: loses 1° in 7.33 years
+      ratio 1422/875, period about 224.753386076 days
+      18  on the shaft  drives  25  on arbor A
+      79  on arbor A    drives  35  on the planet
+
+    Wheels in all: 8
+    From the drawer: 18,25,35,38,42,50,60,79
+    To cut: none
+    Left in the drawer: 12
+
+    Wheels on the same arbor turn together. Drift is measured against the periods as entered.
+
+No wheel serves two planets. The plan has the fewest wheels in all, counting idlers. Among those,
+the first planet named is as accurate as it can be, then the second, and so on, and then the fewest
+teeth win. So a planet may get a train that its own shortlist wouldn't show. Owned wheels of a size
+are used up before any of that size is cut.
+
+If there's no plan, it exits with 1. It names the planets that have no qualifying train even with
+the drawer to themselves, or else says that there are too few wheels to share.
+
+Most orreries take a second or less. A search that grows too large stops within about half a minute,
+at the same point on every run. It prints the best plan that it found and says that it stopped
+early, or exits with 4 if it found none. That's likeliest if the wheels are only just enough, with
+ten or more planets, or with several that are as slow as Uranus. As for a shortlist, a length with
+over ten million half trains isn't searched, and if that could matter, it counts as stopping early.
+
 ## How it works
 
 Python's `fractions` makes the exact target and reduces the ratios (src/exact.py). The search lists
@@ -54,7 +96,14 @@ half (src/search.stet), and joins them (src/assemble.stet). Each result is reche
 (src/recheck.stet), and the survivors are ranked (src/shortlist.stet). The longer proofs are in
 src/proofs/.
 
+For a plan, each planet's qualifying trains are listed from the same halves (src/pairs.stet,
+src/choices.stet and src/catalog.stet). A backtracking search shares the wheels out to meet a goal
+(src/sharing.stet, with the bounds in src/seat.stet and src/steepness.stet), and the goal is
+tightened until it can't be met (src/planner.stet). The result is rechecked (src/plan.stet).
+
 ## What's proved, and what isn't
+
+### Shortlists
 
 These are **proved,** for every drawer, target and direction:
 
@@ -98,3 +147,25 @@ wheels, drift and ratio in the report. Outside the search, they don't rule out a
 test/read_back.py also works out the best trains for itself, for small drawers of up to six stages
 and for wide ranges such as `--cut 12-120`. slow/widest_range.py does that for `--cut 8-200`, and is
 run by hand, since it takes most of a minute.
+
+### Plans
+
+The search for a plan isn't proved. Its answer is **checked on every run, and the check is proved
+right.** No plan is printed unless:
+
+- It can be built all at once. No wheel is used more often than the drawer can supply it, across all
+  the planets and counting idlers.
+- Every planet that was named has a train, which turns it the way that was asked and leaves it at
+  most 1° out after the years that were asked for. That's for the periods and years as typed.
+
+If the check fails, nothing is printed and the command exits with 3. Those proofs start once the
+drawer has been read, and end at the plan that's handed to the report. They don't rule out a crash.
+These are **only tested:**
+
+- That "no plan" is only said when none exists within `--stages`, that the right planets are named,
+  and that the plan is the best one and keeps to `--stages`. src/planner.tests and test/plans.py
+  each compare them with a brute force of their own, for drawn orreries of up to five planets.
+- That a search which stops early says so, stops in time and at the same point, and leaves no train
+  that a simpler one could replace. slow/stopping.py tries that at full size, and is run by hand,
+  since it takes two minutes.
+- Which names are refused, the order of the idlers, and the printed text with its lists of wheels.
