@@ -1,10 +1,11 @@
 # Notes
 
 ## Open questions
-- What if one planet is known to have no qualifying train, but the search stops before it can tell
-  for another? The message couldn't name every such planet, so it's taken as stopping early: it exits
-  with 4, and names the ones that are known.
-- Do the idlers count toward a plan's "fewest teeth in all"? They're taken to, as on a shortlist.
+- What if the size after `--idler` can't be cut, and there's no owned one to spare? Giving it to every
+  train would break rule 1, and leaving a train or the plan out would break rule 6 or 9. So just those
+  trains keep the idler that they'd have without the option. A warning on standard error says so, and
+  the exit code is still 0. Should `--idler 40` mean "and I can cut 40s" instead? For now, that takes
+  `--cut 40`, which may change the other wheels too.
 
 ## Rules that must always hold
 1. I'm never told to use a wheel more often than I can cut it or have it, and that counts the idler.
@@ -19,6 +20,8 @@
 8. Every planet in a plan turns the way I asked, and keeps within a degree for at least the years I
    asked.
 9. I'm only told that there's no plan if none exists within `--stages`.
+10. Choosing the idler's size never changes a planet's ratio, drift or direction.
+11. A plan's lists of wheels agree with the trains that are printed above them.
 
 ## Other rules
 - "Another train" is any that the drawer allows, and not just one that the search met.
@@ -27,7 +30,11 @@
 - A train has at least one pair of wheels, even if the planet could sit on the shaft itself.
 - Every mesh is between ordinary spur wheels, and reverses the direction. There are no worms or ring
   gears, and any wheel can mesh with any other.
-- The idler is the smallest wheel that's left, and sits in the last stage.
+- The idler sits in the last stage. Without `--idler`, it's the smallest wheel that's left.
+- `--idler` only swaps idlers, once the trains have been chosen. Idlers count toward the fewest teeth,
+  on a shortlist and in a plan, at the sizes that they'd have without it.
+- If a plan has too few wheels of the size after `--idler`, an idler that has that size already keeps
+  it, and the spare ones go to the other planets in their order.
 - The smallest driver meshes with the smallest driven wheel, and so on up.
 - Owned wheels aren't preferred to cut ones. A size that's in both lists never runs out.
 - `--cut` and `--own` may be repeated, and owned wheels of one size add up. `--own 20-24x2` is two of
@@ -36,12 +43,14 @@
 - A shortlist that stops early for its size still exits with 0, since what it lists is right.
 - If there are no wheels that come near the target, a shortlist has the nearest trains all the same,
   with no warning.
-- If `--shaft`, `--stages` or `--keep` is given twice, the last one counts.
+- If `--shaft`, `--stages`, `--keep` or `--idler` is given twice, the last one counts.
 - `--keep YEARS` asks for one plan for one to twelve named planets. Without it, a name or a second
   `--planet` is a mistake.
 - A plan has the fewest wheels in all. Then each planet in turn is as accurate as it can be, and then
   the fewest teeth win. Its idlers are handed out last, in the planets' order.
 - A plan that stopped early says so and exits with 0, and none of its trains could be swapped for a
   simpler and more accurate one. Stopping with no plan exits with 4.
+- A search that stops before it can tell for every planet exits with 4, and names those that are known
+  to have no train.
 - With `--opposite`, a minus sign turns that planet the same way as the shaft.
 - Names are compared as they're written, so `Mars` and `mars` are two planets.
