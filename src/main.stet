@@ -3,9 +3,10 @@ import cli
 import io
 import system
 import ./catalog { Limits }
-import ./drawer { Drawer }
+import ./drawer { Drawer, Teeth }
 import ./exact { Exact, Period, Years }
 import ./halves { StageCount }
+import ./idlers
 import ./plan { Orrery, Plan, Planet }
 import ./planets
 import ./planner
@@ -23,6 +24,7 @@ data Options {
   own: List<Text>,  // wheels that you have, such as 20,48x2,60 for a 20, two 48s and a 60
   opposite: Bool,  // turn the planet the opposite way to the shaft
   stages: StageCount = 4,  // the most pairs of wheels in a train
+  idler: Teeth?,  // the idler's size in place of the smallest wheel, if you can cut or spare one
   keep: Years?,  // plan all the planets from one drawer, each within a degree for this long
 }
   where planet.size > 0, "--planet is needed",
@@ -34,6 +36,7 @@ Options is cli.Cli {
   cut as "--cut TEETH",
   own as "--own TEETH",
   stages as "--stages N",
+  idler as "--idler TEETH",
   keep as "--keep YEARS"
 }
 
@@ -73,20 +76,22 @@ spec fn Options.describes(self, planet: Planet, text: Text) -> Bool {
 
 fn main() -> u8 {
   claim never uses report.report except [recommend]
-  claim before recommend(request, most_stages) {
+  claim before recommend(request, most_stages, idler) {
     any cli.read<Options>(_, _, _, _, _) returned options {
       options.asks_for(request)
         and most_stages == options.stages
+        and idler == options.idler
         and Drawer.parse(options.cut, options.own) returns wheels
         and identical(request.drawer, wheels)
     }
   }
 
   claim never uses report.plan_report except [propose]
-  claim before propose(orrery, most_stages, _) {
+  claim before propose(orrery, most_stages, _, idler) {
     any cli.read<Options>(_, _, _, _, _) returned options {
       options.asks_to_plan(orrery)
         and most_stages == options.stages
+        and idler == options.idler
         and Drawer.parse(options.cut, options.own) returns wheels
         and identical(orrery.drawer, wheels)
     }
@@ -108,12 +113,12 @@ fn main() -> u8 {
 
 fn answer(options: Options, wheels: Drawer) -> u8 {
   if options.keep is some(years) {
-    return propose(read_orrery(options, years, wheels), options.stages)
+    return propose(read_orrery(options, years, wheels), options.stages, idler: options.idler)
   }
 
   target = exact.read_target(planets.parse_single(options.planet), options.shaft)
   direction: train.Direction = if options.opposite { :opposite } else { :same }
-  recommend(Request { target, direction, drawer: wheels }, options.stages)
+  recommend(Request { target, direction, drawer: wheels }, options.stages, options.idler)
 }
 
 fn read_orrery(options: Options, years: Years, wheels: Drawer) -> Orrery {
@@ -131,7 +136,12 @@ fn read_orrery(options: Options, years: Years, wheels: Drawer) -> Orrery {
 }
 
 // Searches, prints the plan and returns the exit code.
-fn propose(orrery: Orrery, most_stages: StageCount, limits: Limits = Limits {}) -> u8 {
+fn propose(
+  orrery: Orrery,
+  most_stages: StageCount,
+  limits: Limits = Limits {},
+  idler: Teeth? = none,
+) -> u8 {
   // No plan is shown unless it can be built at once, and every planet in it keeps its place.
   claim before report.plan_report(shown) {
     identical(shown.orrery, orrery) and orrery.is_built_by(shown.entries.map(entry => entry.train))
@@ -151,11 +161,13 @@ fn propose(orrery: Orrery, most_stages: StageCount, limits: Limits = Limits {}) 
   }
 
   outcome = planner.plan(orrery, most_stages, limits)
-  trains = outcome.trains else return explain_no_plan(outcome)
+  found = outcome.trains else return explain_no_plan(outcome)
+  trains = idlers.resize_together(found, idler, orrery.drawer)
   checked = Plan.of(orrery, with_reduced_ratios(trains))
     else return complain(failed_recheck, "the plan failed its recheck, which is a bug")
 
   Console.print(report.plan_report(checked).trim_end())
+  warn_of_other_idlers(trains, idler)
   if outcome.stopped_early {
     Console.print("The search stopped early, so a better plan may exist.")
   }
@@ -174,7 +186,7 @@ fn explain_no_plan(outcome: planner.Outcome) -> u8 {
 }
 
 // Searches, prints the shortlist and returns the exit code.
-fn recommend(request: Request, most_stages: StageCount) -> u8 {
+fn recommend(request: Request, most_stages: StageCount, idler: Teeth?) -> u8 {
   // No train is shown if the drawer allows another that's both simpler and more accurate.
   claim before report.report(list) {
     identical(list.request, request)
@@ -189,7 +201,13 @@ fn recommend(request: Request, most_stages: StageCount) -> u8 {
   // Otherwise every train that the search found is printed, unless the run reports a bug.
   claim result == no_train or result == failed_recheck or any report.report(list) returned text {
     list.entries.size > 0
-      and (every found in search.search(request, most_stages).trains { list.shows(found) })
+      and (every found in idlers.resize_each(
+        search.search(request, most_stages).trains,
+        idler,
+        request.drawer,
+      ) {
+        list.shows(found)
+      })
       and Console.print(text.trim_end()) called
   }
 
@@ -204,8 +222,10 @@ fn recommend(request: Request, most_stages: StageCount) -> u8 {
     )
   }
 
-  list = Shortlist(request, with_reduced_ratios(outcome.trains))
+  trains = idlers.resize_each(outcome.trains, idler, request.drawer)
+  list = Shortlist(request, with_reduced_ratios(trains))
   Console.print(report.report(list).trim_end())
+  warn_of_other_idlers(trains, idler)
 
   if outcome.gave_up_at is some(stages) {
     Console.print(
@@ -219,6 +239,15 @@ fn recommend(request: Request, most_stages: StageCount) -> u8 {
   }
 
   0
+}
+
+fn warn_of_other_idlers(trains: [Train], chosen: Teeth?) {
+  teeth = chosen else return
+  others = trains.count(shown => shown.idler is some(idler) and idler != teeth)
+  if others == 0 { return }
+
+  kept = others.with_noun("train keeps its usual idler", "trains keep their usual idlers")
+  _ = complain(0, "--idler {teeth}: {kept}, as you can't cut that size and have too few to spare")
 }
 
 spec fn has_changed_a_ratio() -> Bool {
