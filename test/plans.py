@@ -43,8 +43,8 @@ class Orrery:
     stages: int = 4
     opposite: bool = False
 
-    def run(self, seconds):
-        command = [os.environ["PROGRAM"], "--shaft", self.shaft, "--keep", self.years]
+    def run(self, seconds, *options):
+        command = [os.environ["PROGRAM"], "--shaft", self.shaft, "--keep", self.years, *options]
         command += [f"--planet={name}={days}" for name, days in self.planets.items()]
         command += ["--stages", str(self.stages)] + ["--opposite"] * self.opposite
         command += ["--own", listed(self.owned)] * bool(self.owned)
@@ -80,13 +80,16 @@ class Orrery:
         used = sum((wheels for wheels, _ in trains), Counter())
         assert used <= self.supply()
         assert idlers == sorted((self.supply() - used + Counter(idlers)).elements())[: len(idlers)]
+        self.check_lists(summary, used)
+        return trains
+
+    def check_lists(self, summary, used):
         assert summary.split("\n") == [
             f"Wheels in all: {used.total()}",
             f"From the drawer: {listed(used & self.owned)}",
             f"To cut: {listed(used - self.owned)}",
             f"Left in the drawer: {listed(self.owned - used)}",
         ]
-        return trains
 
     def trains(self, name, supply, most_wheels=13):
         """Each qualifying train: its count of wheels, its miss, and its wheels but for the idler."""
