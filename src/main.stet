@@ -147,6 +147,15 @@ fn propose(
     identical(shown.orrery, orrery) and orrery.is_built_by(shown.entries.map(entry => entry.train))
   }
 
+  // It's the plan that was found, with idlers of the chosen size as far as the drawer allows.
+  claim before report.plan_report(shown) {
+    printed = shown.entries.map(entry => entry.train)
+    idlers.follow_choice(printed, idler, orrery.drawer)
+      and any planner.plan(_, _, _) returned outcome {
+        outcome.trains is some(usual) and idlers.are_resized(usual, printed, idler)
+      }
+  }
+
   claim if result == 0 {
     any report.plan_report(_) returned text { Console.print(text.trim_end()) called }
   } else {
@@ -193,6 +202,11 @@ fn recommend(request: Request, most_stages: StageCount, idler: Teeth?) -> u8 {
       and every entry in list.entries { request.is_best(entry.train) }
   }
 
+  // An idler only has another size than the chosen one if there's no such wheel to spare.
+  claim before report.report(list) {
+    every entry in list.entries { idlers.follow_choice([entry.train], idler, request.drawer) }
+  }
+
   // The builder is only sent away if no train can be built, of any length.
   claim if result == no_train {
     every layout: Train { not request.can_build(layout) }
@@ -201,12 +215,8 @@ fn recommend(request: Request, most_stages: StageCount, idler: Teeth?) -> u8 {
   // Otherwise every train that the search found is printed, unless the run reports a bug.
   claim result == no_train or result == failed_recheck or any report.report(list) returned text {
     list.entries.size > 0
-      and (every found in idlers.resize_each(
-        search.search(request, most_stages).trains,
-        idler,
-        request.drawer,
-      ) {
-        list.shows(found)
+      and (every found in search.search(request, most_stages).trains {
+        any entry in list.entries { idlers.is_resized(found, entry.train, idler) }
       })
       and Console.print(text.trim_end()) called
   }
@@ -223,6 +233,10 @@ fn recommend(request: Request, most_stages: StageCount, idler: Teeth?) -> u8 {
   }
 
   trains = idlers.resize_each(outcome.trains, idler, request.drawer)
+  prove every at, resized in trains { request.is_best(resized) } by {
+    idlers.best_stays_best(request, outcome.trains[at], resized, idler)
+  }
+
   list = Shortlist(request, with_reduced_ratios(trains))
   Console.print(report.report(list).trim_end())
   warn_of_other_idlers(trains, idler)

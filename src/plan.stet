@@ -43,6 +43,9 @@ pub type Plan { pub readonly orrery: Orrery, pub readonly entries: List<Survivor
 // Returns none if the candidates fail their recheck, which only a bug can cause.
 pub fn Plan.of(orrery: Orrery, candidates: [Candidate]) -> Plan? {
   claim if result is some(made) { identical(made.orrery, orrery) }
+  claim if result is some(made) {
+    made.entries.map(entry => entry.train) == candidates.map(candidate => candidate.train)
+  }
 
   if candidates.size != orrery.planets.size { return none }
 
