@@ -53,6 +53,8 @@ pub fn resize_together(trains: [Train], chosen: Teeth?, drawer: Drawer) -> List<
   var resized = copy trains
   for at, train in trains {
     invariant are_resized(trains, resized, chosen)
+
+    // Every swap keeps this, by `swap_fits`.
     invariant if drawer.covers(parts_of(trains)) { drawer.covers(parts_of(resized)) }
     invariant if drawer.can_spare(teeth, parts_of(resized)) {
       every done in resized[..at] { done.idler is none or done.idler == teeth }
