@@ -35,6 +35,7 @@ And this is the Moon, from a daily shaft and a drawer of old wheels:
 | `--own 20,48x2,60` | Wheels that you have: one 20, two 48s and one 60. Use it with `--cut`, or alone. |
 | `--opposite` | The planet turns the opposite way to the shaft. Without it, they turn the same way. |
 | `--stages N` | The most pairs of wheels in a train, from 1 to 6. The default is 4. |
+| `--idler TEETH` | The size for any idlers, from 1 to 1000, in place of the smallest wheel. |
 | `--keep YEARS` | Asks for a plan, in which every planet keeps within a degree for this long. |
 
 A train is **simpler** if it has fewer wheels, counting its idler. A longer train is only listed if
@@ -88,6 +89,17 @@ early, or exits with 4 if it found none. That's likeliest if the wheels are only
 ten or more planets, or with several that are as slow as Uranus. As for a shortlist, a length with
 over ten million half trains isn't searched, and if that could matter, it counts as stopping early.
 
+## Choosing the idler's size
+
+An idler is the smallest wheel that's left, unless you give `--idler TEETH`, for a shortlist or for
+every planet of a plan. The trains are the ones that you'd get without it, and only their idlers are
+swapped. So "the fewest teeth" counts idlers at the sizes that they'd have had. A plan's lists of
+wheels count the idlers that are shown.
+
+The size has to be in `--cut`, or be a wheel in `--own` that isn't otherwise in use. A train for
+which there's no such wheel keeps its usual idler. A warning on standard error says how many did, and
+the exit code is still 0. In a plan, the spare wheels go to the planets in their order.
+
 ## How it works
 
 Python's `fractions` makes the exact target and reduces the ratios (src/exact.py). The search lists
@@ -100,6 +112,8 @@ For a plan, each planet's qualifying trains are listed from the same halves (src
 src/choices.stet and src/catalog.stet). A backtracking search shares the wheels out to meet a goal
 (src/sharing.stet, with the bounds in src/seat.stet and src/steepness.stet), and the goal is
 tightened until it can't be met (src/planner.stet). The result is rechecked (src/plan.stet).
+
+For both, idlers are swapped after the search and before the recheck (src/idlers.stet).
 
 ## What's proved, and what isn't
 
@@ -169,3 +183,18 @@ These are **only tested:**
   that a simpler one could replace. slow/stopping.py tries that at full size, and is run by hand,
   since it takes two minutes.
 - Which names are refused, the order of the idlers, and the printed text with its lists of wheels.
+
+### The idler's size
+
+What's said above holds with `--idler` too. These are also **proved,** of the shortlist or the plan
+that's handed to the report:
+
+- Its trains are the ones from the search, which is never told of `--idler`. Each has the same stages,
+  ratio and direction, and so the same drift, and has an idler just if it had one.
+- Each idler has the chosen size, unless that can't be cut and there's no such wheel left. Then it has
+  the size that the search gave it.
+- Trains that could be built before the swap still can.
+
+These are **only tested:** reading `--idler`, which planets get the spare wheels, the warning, the
+printed idlers, and that a plan's lists of wheels agree with the printed trains. test/idlers.py reads
+the built program's output back, with and without the option.
