@@ -117,6 +117,9 @@ For both, idlers are swapped after the search and before the recheck (src/idlers
 
 ## What's proved, and what isn't
 
+The proofs start once the options and the drawer have been read. Reading them is only tested, and so
+is the code that the command exits with. Only a shortlist's search is proved not to crash.
+
 ### Shortlists
 
 These are **proved,** for every drawer, target and direction:
@@ -142,12 +145,10 @@ Python isn't proved. So its answers are **checked on every run, and the check is
 Either failure exits with 3, and is an exception to "nothing is missed" and "one is listed" above.
 The same recheck goes over each train's wheels and direction again.
 
-The proofs start once the drawer and the periods have been read, and end at each train's count of
-wheels, drift and ratio in the report. Outside the search, they don't rule out a crash. These are
+Of the printed text, the proofs cover each train's count of wheels, drift and ratio. These are
 **only tested:**
 
-- Reading the options and the lists of wheels after `--cut` and `--own`, that valid ones go on to a
-  search, and the code that the command exits with.
+- That valid options go on to a search.
 - The "Target" line, with its words for the direction.
 - The lines that give each wheel's teeth and what it meshes with, and so that the idler is shown.
   They're read back for generated trains, and a script follows the built program's from the shaft
@@ -164,18 +165,18 @@ run by hand, since it takes most of a minute.
 
 ### Plans
 
-The search for a plan isn't proved. Its answer is **checked on every run, and the check is proved
-right.** No plan is printed unless:
+The search for a plan isn't proved. Its answer is **checked on every run,** and it's **proved** that
+no plan is printed unless:
 
 - It can be built all at once. No wheel is used more often than the drawer can supply it, across all
   the planets and counting idlers.
 - Every planet that was named has a train, which turns it the way that was asked and leaves it at
   most 1° out after the years that were asked for. That's for the periods and years as typed.
 
-If the check fails, nothing is printed and the command exits with 3. Those proofs start once the
-drawer has been read, and end at the plan that's handed to the report. They don't rule out a crash.
-These are **only tested:**
+If the check fails, nothing is printed and the command exits with 3. Those proofs are about the plan
+itself, before it's turned into text. These are **only tested:**
 
+- That a good plan passes the check.
 - That "no plan" is only said when none exists within `--stages`, that the right planets are named,
   and that the plan is the best one and keeps to `--stages`. src/planner.tests and test/plans.py
   each compare them with a brute force of their own, for drawn orreries of up to five planets.
@@ -186,15 +187,18 @@ These are **only tested:**
 
 ### The idler's size
 
-What's said above holds with `--idler` too. These are also **proved,** of the shortlist or the plan
-that's handed to the report:
+What's said above holds with `--idler` too. These are also **proved,** of a shortlist or a plan
+before it's turned into text:
 
-- Its trains are the ones from the search, which is never told of `--idler`. Each has the same stages,
-  ratio and direction, and so the same drift, and has an idler just if it had one.
+- Swapping the idlers changes nothing else. Each train keeps its other wheels, its ratio, its drift
+  and its direction, and it neither gains nor loses an idler.
+- A shortlist's search finds the same trains as it would without `--idler`.
 - Each idler has the chosen size, unless that can't be cut and there's no such wheel left. Then it has
   the size that the search gave it.
 - Trains that could be built before the swap still can.
 
-These are **only tested:** reading `--idler`, which planets get the spare wheels, the warning, the
-printed idlers, and that a plan's lists of wheels agree with the printed trains. test/idlers.py reads
-the built program's output back, with and without the option.
+These are **only tested,** by test/idlers.py and others that read the output back:
+
+- That a plan's search finds the same trains as it would without `--idler`.
+- That a plan's lists of wheels agree with the printed trains.
+- Which planets get the spare wheels, the warning, and the printed idlers.
