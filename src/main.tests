@@ -78,6 +78,32 @@ test "a mistake on the command line is explained" with scenarios {
   })
 }
 
+test "a count that's written first is refused" with scenarios {
+  with_tool(() => {
+    result = run_command("--planet 686.98 --shaft 365.25636 --own 2x48,3x20,42,79")
+    expect result.exit_code == 2 and result.stdout == ""
+    expect result.stderr.contains("\"2x48\": the size comes first, as in 48x2")
+  })
+}
+
+test "a few tiny wheels, many larger ones and ranges are read as they're written" with scenarios {
+  arguments = "--planet 48 --shaft 1 --own 1x5,6x48,2-5x6,48 --opposite --stages 1"
+  expected = CommandResult {
+    stdout: """
+      Target: 1/48 turns of the planet for each turn of the shaft, the opposite way round.
+
+      2 wheels: exact, never drifts
+        ratio 1/48, period about 48 days
+        1  on the shaft  drives  48  on the planet
+
+      Wheels on the same arbor turn together. Drift is measured against the periods as entered.
+
+      """,
+  }
+
+  with_tool(() => { expect run_command(arguments) == expected })
+}
+
 test "a train whose ratio Python got wrong is left out, and the run says so"
     with Env = FakeEnv.new(), Log = FakeLog.new(), Stdout, Console = FakeStdout.new() {
   Env.arguments = ["--planet", "7", "--shaft", "1", "--own", "10,71,25"]
