@@ -33,6 +33,27 @@ test "any text is either read or refused" (cut: List<Text>, own: List<Text>) {
   _ = problem_with(cut, own)
 }
 
+type Few = Int where 1 <= it <= 5
+type Ordinary = Int where 6 <= it <= max_teeth
+
+test "whichever way round a few ordinary wheels are written, no others are supplied" (
+  wheels: List<(Ordinary, Few, Bool)>,
+) {
+  own = wheels.map(((teeth, count, is_count_first)) => {
+    if is_count_first { "{count}x{teeth}" } else { "{teeth}x{count}" }
+  })
+
+  drawer = Drawer.parse([], own) catch e {
+    expect wheels.any(((teeth, count, _)) => e.entry == "{count}x{teeth}")
+    return
+  }
+
+  for size in drawer.sizes() {
+    held = wheels.sum(((teeth, count, _)) => if teeth == size { Int(count) } else { 0 })
+    expect drawer.owned[size] == held
+  }
+}
+
 // With so few sizes, entries often overlap.
 type Small = Int where 1 <= it <= 6
 type Entry { is_cut: Bool, low: Small, extra: Small?, count: Small?, starts_a_list: Bool }
