@@ -26,7 +26,8 @@
 ## Other rules
 - "Another train" is any that the drawer allows, and not just one that the search met.
 - An idler comes from the drawer. The right way is the shaft's, unless the builder asks otherwise.
-- Sizes start at 1, so `--own 2x48` is 48 wheels of two teeth.
+- Each entry of `--own` is judged alone, and any with a dash is a range. So although `2x48` is refused,
+  `2-2x48` is 48 wheels of two teeth, and `5x3,5x3` is six of five teeth.
 - A train has at least one pair of wheels, even if the planet could sit on the shaft itself.
 - Every mesh is between ordinary spur wheels, and reverses the direction. There are no worms or ring
   gears, and any wheel can mesh with any other.

@@ -38,6 +38,10 @@ And this is the Moon, from a daily shaft and a drawer of old wheels:
 | `--idler TEETH` | The size for any idlers, from 1 to 1000, in place of the smallest wheel. |
 | `--keep YEARS` | Asks for a plan, in which every planet keeps within a degree for this long. |
 
+In `--own`, the size comes first. An entry with a single size under 6 and a count of 6 or more, such
+as `2x48`, is refused as a slip for `48x2`. `1x5`, `6x48` and ranges such as `1-20x6` are read as
+they're written.
+
 A train is **simpler** if it has fewer wheels, counting its idler. A longer train is only listed if
 it's more accurate than all the shorter ones. Between equals, the one with the fewest teeth wins.
 Nothing checks that the wheels clear each other's arbors, or that a steep mesh will run well.

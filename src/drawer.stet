@@ -78,6 +78,7 @@ pub table Problem | message: Str {
   bad_teeth       | "a tooth count is a whole number from 1 to 1000"
   backward_range  | "a range starts with its smaller end"
   bad_count       | "the count after x is a whole number, and at least 1"
+  count_first     | "the size comes first, as in 48x2 for two wheels of 48 teeth"
   too_many        | "that's more wheels than can be counted"
   counted_cut     | "wheels that you can cut have no count, so list these after --own"
 }
@@ -109,11 +110,17 @@ fn Drawer.add_cuttable(edit self, entry: Str) {
   for teeth in low..=high { @cuttable.add(teeth) }
 }
 
+// If only the number after the x is this large, as in "2x48", that one was meant as the size.
+const least_likely_teeth = 6
+
 fn Drawer.add_owned(edit self, entry: Str) {
   (range, digits) = entry.cut('x')
   (low, high) = parse_range(range)
   count = (digits else "1").parse_digits(10) else fail Problem.bad_count
   if count == 0 { fail Problem.bad_count }
+  if not range.has('-') and low < least_likely_teeth and count >= least_likely_teeth {
+    fail Problem.count_first
+  }
 
   added = Size.of(count) else fail Problem.too_many
   for teeth in low..=high {

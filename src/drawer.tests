@@ -29,6 +29,12 @@ test "a bad entry is refused" {
   expect problem_with([], ["60x{1 << 56},60"]) == :too_many
 }
 
+test "only a single size under 6 with a count of 6 or more is taken to be back to front" {
+  expect problem_with([], [each("2x48", "5x6", "1x1001", "60, 03x20")]) == :count_first
+  expect problem_with([], [each("1x5", "5x5", "6x6", "6x48", "1-20x6", "2-2x48")]) is none
+  expect Drawer.parse([], ["5x3,5x3"]).owned[5] == 6
+}
+
 test "any text is either read or refused" (cut: List<Text>, own: List<Text>) {
   _ = problem_with(cut, own)
 }
@@ -65,6 +71,10 @@ fn Entry.text(self) -> Text {
   if not @is_cut and @count is some(count) { "{range}x{count}" } else { range }
 }
 
+fn Entry.is_back_to_front(self) -> Bool {
+  not @is_cut and @extra is none and @low < 6 and @count == 6
+}
+
 fn lists_of(written: [Entry]) -> List<Text> {
   var lists = List<Text>()
   for entry in written {
@@ -78,7 +88,12 @@ fn lists_of(written: [Entry]) -> List<Text> {
   lists
 }
 
-test "the drawer has just the wheels that were written" (written: List<Entry>) {
+test "the drawer has just the wheels that were written" (drawn: List<Entry>) {
+  for entry in drawn.filter(entry => entry.is_back_to_front()) {
+    expect problem_with([], [entry.text()]) == :count_first
+  }
+
+  written = drawn.filter(entry => not entry.is_back_to_front())
   drawer = Drawer.parse(
     lists_of(written.filter(entry => entry.is_cut)),
     lists_of(written.filter(entry => not entry.is_cut)),
