@@ -1,4 +1,5 @@
-import ./drawer { Drawer }
+import random
+import ./drawer { Drawer, Teeth }
 import ./fraction { Fraction }
 import ./plan { Orrery, Planet }
 import ./target { Target }
@@ -19,4 +20,12 @@ pub fn orrery_of(wanted: [(Fraction, Direction)], tolerance: Fraction, drawer: D
   })
 
   Orrery { planets, years: Fraction(1, 1).over(tolerance), drawer }
+}
+
+// A range to cut, and up to four wheels to own beside it. The sizes are small, so trains often tie.
+pub fn draw_workshop(edit rng: random.Rng) -> Drawer {
+  low = 4 + rng.below(4)
+  var drawer = Drawer.parse(["{low}-{low + rng.below(5)}"], [])
+  for _ in 0..rng.below(5) { drawer.owned.get_or_insert(Teeth(2 + rng.below(14)), 0) += 1 }
+  drawer
 }

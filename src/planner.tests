@@ -1,7 +1,7 @@
 import random
 import ./drawer { Drawer, Teeth }
 import ./fraction { Fraction }
-import ./helpers { orrery_of }
+import ./helpers { draw_workshop, orrery_of }
 import ./plan { Plan }
 import ./recheck { Candidate }
 import ./train { Direction }
@@ -43,6 +43,22 @@ fn Puzzle.tied(edit rng: random.Rng) -> Puzzle {
   ratios = [15, 20, 24, 30, 40, 45, 60, 90, 120]
   wanted = List.filled_by(count, _ => (ratios[rng.below(ratios.size)], Direction.all[rng.below(2)]))
   Puzzle { wanted, tolerance: 0, supply, most_stages }
+}
+
+// Up to `most_planets` planets, some of them alike, for a range to cut and a few wheels beside it.
+fn Puzzle.with_cut(edit rng: random.Rng, most_planets: Int) -> Puzzle {
+  drawer = draw_workshop(edit rng)
+  var supply = Map.of(drawer.owned.keys(), teeth => (teeth, Int(drawer.owned[teeth])))
+  for teeth in drawer.cuttable { supply[teeth] = cuttable }
+
+  ratios = [10, 15, 20, 24, 30, 37, 40, 45, 60, 71, 90, 120, 225]
+  var wanted = List.filled_by(1 + rng.below(most_planets), _ => {
+    (ratios[rng.below(ratios.size)], Direction.all[rng.below(2)])
+  })
+
+  if rng.below(2) == 0 { wanted[0] = wanted[wanted.size - 1] }
+
+  Puzzle { wanted, tolerance: rng.below(5), supply, most_stages: StageCount(1 + rng.below(3)) }
 }
 
 fn Puzzle.orrery(self) -> Orrery {
@@ -97,12 +113,12 @@ fn without(left: Map<Teeth, Int>, wheels: [Teeth]) -> Map<Teeth, Int> {
   Map.of(left.keys(), teeth => (teeth, left[teeth] - wheels.count(wheel => wheel == teeth)))
 }
 
-// Lower is better. Misses are scaled to whole numbers: any driven half divides 2520^3.
-type Rank = (Int, List<Int>, Int)
+// Lower is better. Misses are scaled to whole numbers: any driven half divides 360360^3.
+type Rank = (Int, List<i128>, Int)
 
 fn rank_of(layouts: [Layout], idlers: [Teeth]) -> Rank {
   wheels = layouts.flat_map(layout => layout.wheels) + idlers
-  misses = layouts.map(layout => layout.gap * (2520.pow(3) / layout.driven))
+  misses = layouts.map(layout => i128(layout.gap) * (360_360.pow(3) / layout.driven))
   (wheels.size, misses, wheels.sum(teeth => Int(teeth)))
 }
 
@@ -192,4 +208,16 @@ test "a search that's cut short says so, and has no train that a simpler one cou
       expect puzzle.layouts(at, [], left).all(rival => rival.wheel_count() >= layout.wheel_count())
     }
   }
+}
+
+test "up to four more wheels never lose a plan, or make it worse" (seed: u64) {
+  var rng = random.new(seed)
+  mixed = Puzzle.with_cut(edit rng, 6)
+  var cut_alone = copy mixed
+  cut_alone.supply.retain((_, held) => held == cuttable)
+
+  limits = Limits { products: Size(5 + rng.below(30)) }
+  before = cut_alone.rank(plan(cut_alone.orrery(), mixed.most_stages, limits)) else return
+  expect mixed.rank(plan(mixed.orrery(), mixed.most_stages, limits)) is some(after)
+    and after <= before
 }

@@ -1,6 +1,7 @@
 import big { Integer }
+import random
 import ./drawer { Drawer, Teeth }
-import ./helpers { target_of }
+import ./helpers { draw_workshop, target_of }
 import ./train { Direction }
 
 fn wheels_for(
@@ -49,6 +50,28 @@ test "a length with too many halves is reported, and the shorter ones are kept" 
     limit: 100,
   )
   expect outcome.trains.size == 2 and outcome.gave_up_at == 3
+}
+
+test "up to four more wheels never cost a length, or make the best train worse" (seed: u64) {
+  var rng = random.new(seed)
+  target = target_of(Fraction(1 + rng.below(400), 1 + rng.below(400)))
+  mixed = Request {
+    target,
+    direction: Direction.all[rng.below(2)],
+    drawer: draw_workshop(edit rng),
+  }
+
+  cut_alone = Request { ..mixed, drawer: Drawer { cuttable: mixed.drawer.cuttable } }
+
+  limit = Size(5 + rng.below(60))
+  (before, after) = (search(cut_alone, 4, limit), search(mixed, 4, limit))
+  expect (after.gave_up_at else 5) >= (before.gave_up_at else 5)
+
+  misses = [before, after].map(outcome => {
+    outcome.trains[outcome.trains.size - 1].ratio().distance(target.ratio)
+  })
+
+  expect misses[1].compare(misses[0]) <= 0
 }
 
 // The model tries every way to lay wheels out from the shaft, and uses none of the search's code.
