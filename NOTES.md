@@ -22,6 +22,8 @@
 9. I'm only told that there's no plan if none exists within `--stages`.
 10. Choosing the idler's size never changes a planet's ratio, drift or direction.
 11. A plan's lists of wheels agree with the trains that are printed above them.
+12. Adding up to four odd wheels to `--cut` never loses me a plan, or makes my plan or my shortlist's
+    best train worse.
 
 ## Other rules
 - "Another train" is any that the drawer allows, and not just one that the search met.

@@ -50,6 +50,10 @@ If a length has over ten million half trains with different tooth products, the 
 it and says so. That keeps a run to a few seconds as a rule. `--cut 8-200` reaches four stages. The
 slowest drawer known takes up to half a minute: dozens of single wheels, all prime, for a ratio of 1.
 
+An owned wheel is **odd** if its size isn't in `--cut`, so `8x2,365x2` is four of them beside
+`--cut 15-80`. With `--cut` and at most four odd wheels, only the half trains of `--cut` alone count
+toward the ten million. So adding those wheels never costs you a length.
+
 It exits with 1 if there are too few wheels for any train, with 2 for a mistake in the options, and
 with 3 if a result failed its recheck, which would be a bug.
 

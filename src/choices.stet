@@ -26,7 +26,7 @@ pub fn Listing.has_all_below(self, bar: Score) -> Bool { not @horizon.is_below(b
 // The half trains of one length that a stock can supply.
 pub data Halves { stage_count: StageCount, products: List<Int> }
 
-// Returns none if there are more than `limit` products.
+// Returns none if there are too many products, as `halves.products` counts them.
 pub fn Halves.of(
   stock: Stock,
   stage_count: StageCount,
@@ -35,7 +35,8 @@ pub fn Halves.of(
 ) -> Halves? {
   // A size takes one pass over the products, or one for each wheel if it could run out.
   drawer = stock.drawer()
-  passes = drawer.owned.values().sum(held => if held < stage_count { Int(held) } else { 1 })
+  passes = drawer.cuttable.size
+    + drawer.owned.values().sum(held => if held < stage_count { Int(held) } else { 1 })
   per_product = 2 * passes + 1
   affordable = min(limit, effort.left / per_product)
   products = halves.products(drawer, stage_count, affordable)

@@ -47,6 +47,15 @@ pub spec fn Drawer.holds(self, count: Int) -> Bool {
   @cuttable.size > 0 or @owned.entry_list().sum(entry => entry.value) >= count
 }
 
+// An owned wheel is odd if its size can't be cut.
+const few_odd_wheels = 4
+
+// Whether there are sizes to cut, and only a few odd wheels beside them.
+pub fn Drawer.is_mostly_cut(self) -> Bool {
+  odd = @owned.entry_list().filter(entry => not @cuttable.has(entry.key))
+  @cuttable.size > 0 and odd.sum(entry => i128(entry.value)) <= few_odd_wheels
+}
+
 // Returns each size that can be had, smallest first.
 pub fn Drawer.sizes(self) -> List<Teeth> {
   claim @has_sizes(result)

@@ -34,7 +34,8 @@ pub spec fn has_every_half(products: [Int], drawer: Drawer, count: Int) -> Bool 
 }
 
 // Returns each product of `count` wheels that the drawer can supply together, once and in rising
-// order, or none if there are more than `limit`.
+// order, or none if there are more than `limit`. If the drawer is mostly cut, those that take an
+// odd wheel don't count toward that.
 pub fn products(drawer: Drawer, count: StageCount, limit: Size) -> List<Int>? {
   claim if result is some(found) {
     are_products(found, count) and has_every_half(found, drawer, count)
@@ -47,11 +48,13 @@ pub fn products(drawer: Drawer, count: StageCount, limit: Size) -> List<Int>? {
   by_count[0].push(1)
   proof nothing_is_added_yet(by_count, drawer)
 
-  sizes = drawer.sizes()
+  is_mostly_cut = drawer.is_mostly_cut()
+  counted = drawer.sizes().filter(teeth => not is_mostly_cut or drawer.cuttable.has(teeth))
+  sizes = counted + drawer.sizes().filter(teeth => not counted.has(teeth))
   for at, teeth in sizes {
     add_size(edit by_count, drawer, teeth, proof_only(sizes[..at]))
     proof products_are_few(by_count[count], count)
-    if by_count[count].size > limit { return none }
+    if at < counted.size and by_count[count].size > limit { return none }
   }
 
   proof every_size_is_done(by_count[count], count, drawer, sizes)

@@ -10,6 +10,14 @@ test "equal products are kept once, and too many are refused" {
   expect products(drawer, 2, 4) is none
 }
 
+test "up to four odd wheels don't count toward the limit" {
+  expect products(Drawer.parse(["4,5"], ["2,3x2,4x5,7"]), 2, 3)
+    == [6, 8, 9, 10, 12, 14, 15, 16, 20, 21, 25, 28, 35]
+  expect products(Drawer.parse(["4,5"], ["2,3x2,4x5,7"]), 2, 2) is none
+  expect products(Drawer.parse(["4,5"], [each("2,3x3,7", "7x5")]), 2, 3) is none
+  expect products(Drawer.parse([], ["4-5x999,7"]), 2, 3) is none
+}
+
 fn ways_to_make(product: Int, count: StageCount, sizes: [Teeth]) -> List<List<Teeth>> {
   var effort = Effort(0)
   factorings(product, count, sizes.sorted(), edit effort)

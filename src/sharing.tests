@@ -46,6 +46,12 @@ test "a length that's too large to search isn't taken to have no train" {
   expect shared(wanted, "10,11,20,22", Limits { effort: 1000 }) fails TooLarge {}
 }
 
+test "owning many wheels isn't taken for being able to cut them" {
+  wanted: List<(Fraction, Direction)> = [(Fraction(1, 4), :same)]
+  expect shared(wanted, "22", Limits { products: 6 }, ["10,11,20"]) == "[[10, 20, 10, 20]]"
+  expect shared(wanted, "10-11x999,20x999,22", Limits { products: 6 }) == "unknown"
+}
+
 test "planets that ask for the same aren't tried in every order" {
   twins = List.filled(12, (Fraction(1, 1), Direction.opposite))
   expect shared(twins, "20-30x2,41,43,47", Limits { effort: 1_000_000_000 }) == "impossible"

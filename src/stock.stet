@@ -10,11 +10,14 @@ pub const plenty = max_planets * (2 * max_stages + 1)
 pub type Stock { left: List<Int>, sizes: List<Teeth> }
   claim is_rising(@sizes)
 
-// There's still plenty of a size that can be cut, whatever has been taken.
+// There's still plenty of a size that can be cut, whatever has been taken, and more than is counted
+// of any that's owned.
+const most_owned = 2 * plenty
+
 pub fn Stock.new(drawer: Drawer) -> Stock {
   var left = List.filled(max_teeth + 1, 0)
-  for teeth, held in drawer.owned { left[teeth] = min(held, 2 * plenty) }
-  for teeth in drawer.cuttable { left[teeth] = 2 * plenty }
+  for teeth, held in drawer.owned { left[teeth] = min(held, most_owned) }
+  for teeth in drawer.cuttable { left[teeth] = most_owned + 2 * plenty }
   Stock { left, sizes: drawer.sizes() }
 }
 
@@ -27,7 +30,16 @@ pub fn Stock.sizes_left(self) -> List<Teeth> {
 }
 
 pub fn Stock.drawer(self) -> Drawer {
-  Drawer { owned: Map.of(@sizes_left(), teeth => (teeth, Size(@left[teeth]))) }
+  var drawer = Drawer {}
+  for teeth in @sizes_left() {
+    if @left[teeth] > most_owned {
+      drawer.cuttable.add(teeth)
+    } else {
+      drawer.owned[teeth] = Size(@left[teeth])
+    }
+  }
+
+  drawer
 }
 
 // Whether all of these can be had at once. Wheels of one size have to be next to each other.
@@ -86,7 +98,7 @@ test "owned wheels run out, and those that can be cut don't" {
   expect stock.smallest(5) == [10, 20, 20, 30, 30] and stock.largest(2) == [30, 30]
 
   stock.remove([10, 20] + List.filled(plenty, 30))
-  expect stock.smallest(2) == [20, 30] and stock.drawer().sizes() == [20, 30]
+  expect stock.smallest(2) == [20, 30] and stock.drawer() == Drawer.parse(["30"], ["20"])
   expect stock.has_plenty([30]) and stock.scarce([20, 30]) == [20]
 
   stock.put_back([20])

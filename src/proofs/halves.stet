@@ -179,7 +179,10 @@ proof fn size_is_done(products: [Int], count: Int, progress: Progress) {
 
 proof fn every_size_is_done(products: [Int], count: Int, drawer: Drawer, sizes: [Teeth]) {
   require Progress { drawer, done: sizes, teeth: 1, used: 0 }.is_listed(products, count),
-    drawer.has_sizes(sizes)
+    every teeth: Teeth {
+      if drawer.can_supply_count(teeth, 1) { sizes.has(teeth) }
+    }
+
   claim has_every_half(products, drawer, count)
 }
 
