@@ -312,6 +312,17 @@ test "a search that stops with no plan prints nothing, and doesn't say that ther
   expect Stdout.out == "" and Log.lines.any(line => line.contains("stopped early"))
 }
 
+test "a search that stops with no plan says what to change" with Log = FakeLog.new() {
+  orrery = exact_orrery([Fraction(1, 4)], "10,11,20,22,23")
+  stopped = "orrery: the search stopped early, before it found a plan"
+  expect propose(orrery, 4, Limits { products: 5 }) == 4
+  expect propose(orrery, 4, Limits { effort: 1 }) == 4
+  expect Log.lines == [
+    "{stopped}: list fewer sizes",
+    "{stopped}: try a shorter --keep, fewer planets or more wheels to cut",
+  ]
+}
+
 test "a search that stops with a plan prints it, and says so last"
     with Stdout, Console = FakeStdout.new() {
   orrery = exact_orrery([Fraction(1, 2), Fraction(1, 3)], "10-40")

@@ -36,5 +36,12 @@ def one_more_wheel():
     assert output.endswith(NEPTUNE_WITH_127 + CLOSING)
 
 
+def too_many_to_cut():
+    result = Orrery({"Neptune": "60182"}, "10", Counter(), range(12, 131), "1", 5).run(SECONDS)
+    assert (result.returncode, result.stdout) == (4, "")
+    assert result.stderr.endswith("stopped early, before it found a plan: list fewer sizes\n")
+
+
 if __name__ == "__main__":
     one_more_wheel()
+    too_many_to_cut()
