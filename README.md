@@ -97,6 +97,10 @@ early, or exits with 4 if it found none. That's likeliest if the wheels are only
 ten or more planets, or with several that are as slow as Uranus. As for a shortlist, a length with
 over ten million half trains isn't searched, and if that could matter, it counts as stopping early.
 
+With exit code 4, the message says what to change. If a length had too many half trains, that's to
+list fewer sizes. If the search grew too large in any other way, it's a shorter `--keep`, fewer
+planets or more wheels to cut. If both happened, it says both.
+
 ## Choosing the idler's size
 
 An idler is the smallest wheel that's left, unless you give `--idler TEETH`, for a shortlist or for

@@ -32,6 +32,7 @@ def stops_with_a_plan(orrery):
 def stops_with_no_plan(orrery):
     result = run_twice(orrery)
     assert (result.returncode, result.stdout) == (4, "") and "stopped early" in result.stderr
+    assert result.stderr.endswith("a shorter --keep, fewer planets or more wheels to cut\n")
 
 
 round_periods = {days: days for days in "12 60 24 7 30 28 365 10 14 20 15 36".split()}

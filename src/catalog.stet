@@ -2,7 +2,7 @@
 // them.
 import ./choices { Halves, Listing }
 import ./drift
-import ./effort { Effort }
+import ./effort { Effort, endless }
 import ./fraction { Fraction }
 import ./halves { StageCount }
 import ./pairs { Score }
@@ -46,9 +46,7 @@ pub fn Catalog.listing(
   edit effort: Effort,
 ) -> Frozen<Listing> {
   if @listings.get((planet, stage_count)) is some(known) { return known }
-  if not @halves.has(stage_count) {
-    @halves[stage_count] = Halves.of(@whole, stage_count, @limits.products, edit effort)
-  }
+  if not @halves.has(stage_count) { @add_halves(stage_count, edit effort) }
 
   var listing = Listing { choices: [], horizon: Score.just_below(Fraction(0, 1)) }
   if @halves[stage_count] is some(found) {
@@ -58,6 +56,17 @@ pub fn Catalog.listing(
 
   @listings.get_or_insert((planet, stage_count), Frozen.of(listing))
 }
+
+// They're only paid for once they're known not to be too many, so that a length which is too large
+// never passes for a want of effort.
+fn Catalog.add_halves(edit self, stage_count: StageCount, edit effort: Effort) {
+  var credit = Effort(endless)
+  @halves[stage_count] = Halves.of(@whole, stage_count, @limits.products, edit credit)
+  if @halves[stage_count] is not none { effort.spend(endless - credit.left) }
+}
+
+// Whether any length that has been listed is too large to search.
+pub fn Catalog.has_too_many_halves(self) -> Bool { @halves.any((_, found) => found is none) }
 
 // How many products a length that has been listed has, or none if it's too large to search.
 pub fn Catalog.product_count(self, stage_count: StageCount) -> Size? {

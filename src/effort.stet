@@ -1,6 +1,9 @@
 // How much more work a search may do. It's counted and not timed, so that every run stops at the
 // same point. A unit is about a nanosecond.
 
+// This would last for years.
+pub const endless: Size = 1 << 56
+
 pub type Effort { pub readonly left: Size }
 
 pub data TooLarge {}

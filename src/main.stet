@@ -165,7 +165,7 @@ fn propose(
   // A search that stopped early never passes for one that showed there's no plan.
   claim if result == no_train {
     any planner.plan(_, _, _) returned outcome {
-      outcome.trains is none and not outcome.stopped_early
+      outcome.trains is none and not outcome.stopped_early()
     }
   }
 
@@ -177,7 +177,7 @@ fn propose(
 
   Console.print(report.plan_report(checked).trim_end())
   warn_of_other_idlers(trains, idler)
-  if outcome.stopped_early {
+  if outcome.stopped_early() {
     Console.print("The search stopped early, so a better plan may exist.")
   }
 
@@ -186,11 +186,21 @@ fn propose(
 
 fn explain_no_plan(outcome: planner.Outcome) -> u8 {
   hopeless = "no train qualifies, even with the drawer to itself, for {outcome.hopeless.join(", ")}"
-  match (outcome.stopped_early, outcome.hopeless.is_empty()) {
-    (false, true) => complain(no_train, "no plan: there are too few wheels to share")
-    (false, false) => complain(no_train, "no plan: {hopeless}")
-    (true, true) => complain(stopped_early, "the search stopped early, before it found a plan")
-    (true, false) => complain(stopped_early, "the search stopped early, but {hopeless}")
+  match (outcome.stop, outcome.hopeless.is_empty()) {
+    (none, true) => complain(no_train, "no plan: there are too few wheels to share")
+    (none, false) => complain(no_train, "no plan: {hopeless}")
+    (some(stop), true) =>
+      complain(stopped_early, "the search stopped early, before it found a plan: {advice(stop)}")
+    (some(stop), false) =>
+      complain(stopped_early, "the search stopped early, but {hopeless}: {advice(stop)}")
+  }
+}
+
+fn advice(stop: planner.Stop) -> Text {
+  match stop {
+    :too_many_halves => "list fewer sizes"
+    :too_large => "try a shorter --keep, fewer planets or more wheels to cut"
+    :both => "{advice(:too_many_halves)}, or {advice(:too_large)}"
   }
 }
 

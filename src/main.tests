@@ -352,6 +352,14 @@ test "whatever stops a search, its advice fits the limits that it met" (seed: u6
   expect ask_less or (fewer_sizes and advice_for(orrery, Limits { products }) is not none)
 }
 
+test "the advice follows the names of hopeless planets" with Log = FakeLog.new() {
+  orrery = exact_orrery([Fraction(1, 4), Fraction(1, 99)], "10,11,20,22,23")
+  expect propose(orrery, 4, Limits { products: 5 }) == 4
+  expect Log.lines == [
+    "orrery: the search stopped early, but no train qualifies, even with the drawer to itself, for P2: list fewer sizes",
+  ]
+}
+
 test "a search that meets both limits says both" {
   // The first planet needs two stages, and then the effort runs out on the second.
   orrery = exact_orrery([Fraction(1, 4), Fraction(1, 2)], "10,11,20,22,23")

@@ -8,17 +8,26 @@ import ./plan { Orrery }
 import ./sharing { Goal, Sharer }
 import ./train { Train }
 
+// Why a search stopped early: a length had too many half trains, or it grew too large in some other
+// way, or both.
+pub type Stop = too_many_halves | too_large | both
+
 // `trains` is the best plan that was found, in the planets' order. `hopeless` names the planets
 // that were found to have no qualifying train, even with the drawer to themselves.
-pub data Outcome {
-  trains: List<Train>? = none,
-  hopeless: List<Text> = [],
-  stopped_early: Bool = false,
-}
+pub data Outcome { trains: List<Train>? = none, hopeless: List<Text> = [], stop: Stop? = none }
+
+pub fn Outcome.stopped_early(self) -> Bool { @stop is not none }
 
 pub fn plan(orrery: Orrery, most_stages: StageCount, limits: Limits = Limits {}) -> Outcome {
   var planner = Planner { orrery, sharer: Sharer(orrery, most_stages, limits) }
-  planner.run() catch TooLarge(_) { planner.outcome.stopped_early = true }
+  planner.run() catch TooLarge(_) {
+    planner.outcome.stop = if planner.sharer.catalog.has_too_many_halves() {
+      :both
+    } else {
+      :too_large
+    }
+  }
+
   planner.outcome
 }
 
@@ -27,7 +36,7 @@ type Planner { orrery: read Orrery, sharer: Sharer, outcome: Outcome = Outcome {
 fn Planner.run(edit self) {
   var goal = @sharer.loosest_goal()
   @try_each_alone(edit goal)
-  if @outcome.stopped_early or not @outcome.hopeless.is_empty() { return }
+  if @outcome.stopped_early() or not @outcome.hopeless.is_empty() { return }
 
   @make_simple(edit goal)
   if @outcome.trains is none { return }
@@ -46,7 +55,7 @@ fn Planner.try_each_alone(edit self, edit goal: Goal) {
     match @sharer.find(Goal { wishes: [wish], most_wheels: goal.most_wheels }) {
       :found(trains) => wish.least_stages = trains[0].stages.size
       :impossible => @outcome.hopeless.push(@orrery.planets[wish.planet].name)
-      :unknown => @outcome.stopped_early = true
+      :unknown => @outcome.stop = :too_many_halves
     }
   }
 }
@@ -93,7 +102,7 @@ fn Planner.meets(edit self, goal: Goal) -> Bool {
       return true
     }
     :impossible => {}
-    :unknown => @outcome.stopped_early = true
+    :unknown => @outcome.stop = :too_many_halves
   }
 
   false

@@ -164,7 +164,7 @@ fn expect_best(puzzle: Puzzle) {
   // With little room, the lists of trains are cut short and have to be made again.
   for first_room in [1, 3, 4096] {
     outcome = plan(puzzle.orrery(), puzzle.most_stages, Limits { first_room, patience: 0 })
-    expect not outcome.stopped_early and outcome.hopeless == hopeless
+    expect not outcome.stopped_early() and outcome.hopeless == hopeless
     expect puzzle.rank(outcome) == best
   }
 }
@@ -198,7 +198,7 @@ test "a search that's cut short says so, and has no train that a simpler one cou
   limits.push(Limits { first_room: 2, most_room: 8 })
   for limit in limits {
     outcome = plan(orrery, stages, limit)
-    expect outcome.stopped_early or puzzle.rank(outcome) == puzzle.rank(finished)
+    expect outcome.stopped_early() or puzzle.rank(outcome) == puzzle.rank(finished)
     expect outcome.hopeless.all(name => finished.hopeless.has(name))
 
     trains = outcome.trains else continue

@@ -30,7 +30,7 @@ type Pick { wish: Size, choice: Choice, needs_idler: Bool }
 
 // The fields from `goal` on are for the goal in hand. `stock` is what the picks have left.
 pub type Sharer {
-  catalog: Catalog,
+  pub readonly catalog: Catalog,
   most_stages: StageCount,
   pub effort: Effort,
   goal: Goal = Goal { wishes: [], most_wheels: 0 },
