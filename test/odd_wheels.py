@@ -2,8 +2,8 @@
 """Runs wide ranges of --cut beside a few odd wheels, which are owned and can't be cut."""
 from collections import Counter
 
-from plans import Orrery
-from read_back import read_shortlist
+from plans import SKY, Orrery, first_planets
+from read_back import follow, read_shortlist
 
 SECONDS = 60  # Each run takes a few at most, which leaves room for a slow machine.
 
@@ -21,6 +21,73 @@ NEPTUNE_WITH_127 = """\
 CLOSING = (
     "Wheels on the same arbor turn together. Drift is measured against the periods as entered.\n"
 )
+
+
+def finished_plan(orrery, *options):
+    """Returns each planet's wheels, from the shaft on, and the lists of wheels."""
+    result = orrery.run(SECONDS, *options)
+    assert result.returncode == 0 and result.stdout.endswith(CLOSING)
+    if not options:
+        orrery.read(result.stdout)
+    *entries, lists, _ = result.stdout.split("\n\n")
+    return [follow(entry)[0] for entry in entries], lists.split("\n")
+
+
+def nine_planets():
+    planets, owned = first_planets(8) | {"Pluto": "90560"}, Counter([8, 8, 365, 365])
+    trains, _ = finished_plan(Orrery(planets, "25", owned, range(15, 81), "29.530589"))
+    assert trains == [
+        [17, 44, 53, 61],
+        [20, 54, 22, 62],
+        [17, 71, 26, 77],
+        [8, 52, 19, 68],
+        [18, 71, 18, 73, 19, 73, 31, 74],
+        [15, 62, 16, 72, 16, 72, 17, 74],
+        [8, 65, 15, 71, 15, 76, 15, 80],
+        [15, 76, 15, 77, 16, 79, 23, 365],
+        [15, 69, 15, 78, 15, 79, 15, 365],
+    ]
+
+
+def too_few_to_share():
+    planets = {name: SKY[name] for name in ["Jupiter", "Saturn"]}
+    result = Orrery(planets, "1", Counter([6, 6, 6]), range(24, 81), "7").run(SECONDS)
+    assert (result.returncode, result.stdout) == (1, "") and result.stderr.endswith(" share\n")
+
+
+def fewest_wheels():
+    owned = Counter([6, 8, 200, 200])
+    trains, _ = finished_plan(Orrery(first_planets(6), "1", owned, range(30, 81), "29.530589", 6))
+    assert trains == [
+        [34, 50, 39, 79],
+        [32, 56, 46, 200],
+        [31, 69, 36, 200],
+        [6, 68, 38, 78],
+        [8, 75, 30, 78, 30, 79, 35, 80],
+        [30, 80, 30, 80, 30, 80, 30, 80, 30, 80, 30, 80],
+    ]
+
+
+def with_a_chosen_idler():
+    sky = SKY | {"Pluto": "90560", "Nodes": "-6798.38"}
+    planets = {name: sky[name] for name in "Moon Mercury Pluto Mars Nodes Neptune Ceres".split()}
+    orrery = Orrery(planets, "1", Counter([127, 6, 10]), range(20, 73), "100", opposite=True)
+    trains, lists = finished_plan(orrery, "--idler", "40")
+    assert trains == [
+        [62, 26, 66, 40, 43],
+        [25, 22],
+        [10, 72, 20, 72, 20, 72, 20, 40, 127],
+        [21, 46, 22, 40, 69],
+        [20, 38, 20, 65, 20, 68, 21, 68],
+        [6, 72, 20, 72, 20, 72, 20, 40, 72],
+        [20, 47, 21, 65, 29, 67],
+    ]
+    assert lists == [
+        "Wheels in all: 44",
+        "From the drawer: 6,10,127",
+        "To cut: 20x10,21x3,22x2,25,26,29,38,40x4,43,46,47,62,65x2,66,67,68x2,69,72x7",
+        "Left in the drawer: none",
+    ]
 
 
 def one_more_wheel():
@@ -43,5 +110,9 @@ def too_many_to_cut():
 
 
 if __name__ == "__main__":
+    nine_planets()
+    too_few_to_share()
+    fewest_wheels()
+    with_a_chosen_idler()
     one_more_wheel()
     too_many_to_cut()
