@@ -221,3 +221,53 @@ test "up to four more wheels never lose a plan, or make it worse" (seed: u64) {
   expect mixed.rank(plan(mixed.orrery(), mixed.most_stages, limits)) is some(after)
     and after <= before
 }
+
+// ## A few odd wheels
+
+// A small puzzle meets these limits, as a real orrery meets the real ones.
+fn draw_limits(edit rng: random.Rng) -> Limits {
+  Limits { effort: Size(rng.below(3) * rng.below(200_000)), first_room: 1, most_room: 1 }
+}
+
+test "with up to four odd wheels, the plan is the best of every way, whatever the effort" (
+  seed: u64,
+) {
+  set_time_limit(120s)
+  var rng = random.new(seed), puzzle = Puzzle.with_cut(edit rng, 3)
+  puzzle.most_stages = min(puzzle.most_stages, StageCount(4 - puzzle.wanted.size))
+
+  outcome = plan(puzzle.orrery(), puzzle.most_stages, draw_limits(edit rng))
+  expect not outcome.stopped_early() and outcome.hopeless == puzzle.hopeless()
+  expect puzzle.rank(outcome) == puzzle.best_rank([], puzzle.supply)
+}
+
+test "with up to four odd wheels, twelve planets get as good a plan from little effort" (
+  seed: u64,
+) {
+  set_time_limit(120s)
+  var rng = random.new(seed)
+  puzzle = Puzzle.with_cut(edit rng, 12)
+  ample = plan(puzzle.orrery(), puzzle.most_stages)
+  slight = plan(puzzle.orrery(), puzzle.most_stages, draw_limits(edit rng))
+  expect not ample.stopped_early() and not slight.stopped_early()
+  expect slight.hopeless == ample.hopeless and puzzle.rank(slight) == puzzle.rank(ample)
+}
+
+test "with up to four odd wheels, only a length that could matter stops the search" (seed: u64) {
+  var rng = random.new(seed)
+  puzzle = Puzzle.with_cut(edit rng, 4)
+  orrery = puzzle.orrery()
+  cut_alone = Orrery { ..orrery, drawer: Drawer { cuttable: orrery.drawer.cuttable } }
+
+  // The limit lets in just the lengths up to `searched`, unless there's only one size to cut.
+  searched = StageCount(1 + rng.below(2))
+  products = halves.products(cut_alone.drawer, searched, 999) else panic("there are few")
+  outcome = plan(orrery, 3, Limits { ..draw_limits(edit rng), products: products.size })
+  expect outcome.stop is none | some(:too_many_halves)
+
+  longest = if outcome.stopped_early() { searched } else { 3 }
+  expect puzzle.rank(outcome) == puzzle.rank(plan(orrery, longest))
+
+  // A planet gains nothing from a longer train than one that can be cut.
+  expect not outcome.stopped_early() or plan(cut_alone, searched).trains is none
+}
