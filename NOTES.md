@@ -22,7 +22,9 @@
 9. I'm only told that there's no plan if none exists within `--stages`.
 10. Choosing the idler's size never changes a planet's ratio, drift or direction.
 11. A plan's lists of wheels agree with the trains that are printed above them.
-12. Adding up to four odd wheels to `--cut` never loses me a plan, or makes my plan or my shortlist's
+12. With `--cut` and up to four odd wheels, I get the best plan or a true "no plan", unless a length is
+    too large for `--cut` alone.
+13. Adding up to four odd wheels to `--cut` never loses me a plan, or makes my plan or my shortlist's
     best train worse.
 
 ## Other rules

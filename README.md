@@ -97,6 +97,9 @@ early, or exits with 4 if it found none. That's likeliest if the wheels are only
 ten or more planets, or with several that are as slow as Uranus. As for a shortlist, a length with
 over ten million half trains isn't searched, and if that could matter, it counts as stopping early.
 
+With `--cut` and at most four odd wheels, the search never gives up for its size. It finds the best
+plan or shows that there's none, unless a length that could matter has too many half trains.
+
 With exit code 4, the message says what to change. If a length had too many half trains, that's to
 list fewer sizes. If the search grew too large in any other way, it's a shorter `--keep`, fewer
 planets or more wheels to cut. If both happened, it says both.
@@ -123,7 +126,9 @@ src/proofs/.
 For a plan, each planet's qualifying trains are listed from the same halves (src/pairs.stet,
 src/choices.stet and src/catalog.stet). A backtracking search shares the wheels out to meet a goal
 (src/sharing.stet, with the bounds in src/seat.stet and src/steepness.stet), and the goal is
-tightened until it can't be met (src/planner.stet). The result is rechecked (src/plan.stet).
+tightened until it can't be met (src/planner.stet). With at most four odd wheels, if that doesn't
+soon finish, each planet's best train is found for each handful of them, and they're dealt out in the
+best way (src/dealing.stet). The result is rechecked (src/plan.stet).
 
 For both, idlers are swapped after the search and before the recheck (src/idlers.stet).
 

@@ -57,12 +57,20 @@ pub fn Catalog.listing(
   @listings.get_or_insert((planet, stage_count), Frozen.of(listing))
 }
 
+// A list from the whole drawer that has been made already.
+pub fn Catalog.listed(self, planet: Size, stage_count: StageCount) -> read Listing {
+  @listings[(planet, stage_count)]
+}
+
 // They're only paid for once they're known not to be too many, so that a length which is too large
-// never passes for a want of effort.
+// never passes for a want of effort. A drawer that's mostly cut gets them free, as they could take
+// all of its head start.
 fn Catalog.add_halves(edit self, stage_count: StageCount, edit effort: Effort) {
   var credit = Effort(endless)
   @halves[stage_count] = Halves.of(@whole, stage_count, @limits.products, edit credit)
-  if @halves[stage_count] is not none { effort.spend(endless - credit.left) }
+  if @halves[stage_count] is not none and not @orrery.drawer.is_mostly_cut() {
+    effort.spend(endless - credit.left)
+  }
 }
 
 // Whether any length that has been listed is too large to search.

@@ -17,6 +17,13 @@ pub fn Choice.train(self, idler: Teeth?) -> Train {
   Train { stages, idler }
 }
 
+// Gives it the smallest wheel that's left, if it needs an idler.
+pub fn Choice.finish(self, needs_idler: Bool, edit stock: Stock) -> Train {
+  idler = stock.smallest(Int(needs_idler))
+  stock.remove(idler)
+  @train(idler.first())
+}
+
 // Every train that scores below `horizon` is listed, unless an earlier one takes only wheels that
 // there are plenty of. No plan is better for passing that one over.
 pub data Listing { choices: List<Scored<Choice>>, horizon: Score }

@@ -56,6 +56,14 @@ pub fn Drawer.is_mostly_cut(self) -> Bool {
   @cuttable.size > 0 and odd.sum(entry => i128(entry.value)) <= few_odd_wheels
 }
 
+// Each odd wheel of a drawer that's mostly cut, smallest first.
+pub fn Drawer.odd_wheels(self) -> List<Teeth> {
+  require @is_mostly_cut()
+
+  odd = @sizes().filter(teeth => not @cuttable.has(teeth))
+  odd.flat_map(teeth => List.filled(@owned[teeth], teeth))
+}
+
 // Returns each size that can be had, smallest first.
 pub fn Drawer.sizes(self) -> List<Teeth> {
   claim @has_sizes(result)

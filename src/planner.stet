@@ -1,12 +1,17 @@
 // Finds the best plan. It takes the ways to be better in their order: fewer wheels, then each
 // planet's accuracy, then fewer teeth. It asks for a better plan in that way until there's none.
+// For a drawer that's mostly cut, it deals the odd wheels out if that takes too long.
 import ./catalog { Limits }
-import ./effort { TooLarge }
+import ./dealing
+import ./effort { TooLarge, endless }
 import ./halves { StageCount }
 import ./pairs { Score }
 import ./plan { Orrery }
 import ./sharing { Goal, Sharer }
 import ./train { Train }
+
+// The effort that backtracking gets before the odd wheels are dealt, if the drawer is mostly cut.
+const head_start = 2_000_000_000
 
 // Why a search stopped early: a length had too many half trains, or it grew too large in some other
 // way, or both.
@@ -19,25 +24,47 @@ pub data Outcome { trains: List<Train>? = none, hopeless: List<Text> = [], stop:
 pub fn Outcome.stopped_early(self) -> Bool { @stop is not none }
 
 pub fn plan(orrery: Orrery, most_stages: StageCount, limits: Limits = Limits {}) -> Outcome {
-  var planner = Planner { orrery, sharer: Sharer(orrery, most_stages, limits) }
+  var planner = Planner { orrery, most_stages, limits, sharer: Sharer(orrery, most_stages, limits) }
   planner.run() catch TooLarge(_) {
-    planner.outcome.stop = if planner.sharer.catalog.has_too_many_halves() {
-      :both
-    } else {
-      :too_large
-    }
+    has_too_many = planner.sharer.catalog.has_too_many_halves()
+    planner.outcome.stop = if has_too_many { :both } else { :too_large }
   }
 
   planner.outcome
 }
 
-type Planner { orrery: read Orrery, sharer: Sharer, outcome: Outcome = Outcome {} }
+type Planner {
+  orrery: read Orrery,
+  most_stages: StageCount,
+  limits: Limits,
+  sharer: Sharer,
+  outcome: Outcome = Outcome {},
+}
 
 fn Planner.run(edit self) {
-  var goal = @sharer.loosest_goal()
-  @try_each_alone(edit goal)
-  if @outcome.stopped_early() or not @outcome.hopeless.is_empty() { return }
+  is_mostly_cut = @orrery.drawer.is_mostly_cut()
+  if is_mostly_cut { @sharer.allow(endless, most_room: endless) }
 
+  goal = @try_each_alone() else return
+  if is_mostly_cut { @see_through(goal) } else { @improve(goal) }
+}
+
+// Backtracking is quicker for most orreries, so it goes first. But dealing is sure to finish.
+fn Planner.see_through(edit self, goal: Goal) {
+  if @finishes_within(min(@limits.effort, head_start), goal) { return }
+
+  dealt = dealing.best_plan(@sharer.catalog, goal.wishes, @most_stages)
+  @outcome = Outcome { trains: dealt.trains }
+  if dealt.has_skipped { @outcome.stop = :too_many_halves }
+}
+
+fn Planner.finishes_within(edit self, effort: Size, goal: Goal) -> Bool {
+  @sharer.allow(effort, @limits.most_room)
+  @improve(goal) catch TooLarge(_) { return false }
+  not @outcome.stopped_early()
+}
+
+fn Planner.improve(edit self, take goal: Goal) {
   @make_simple(edit goal)
   if @outcome.trains is none { return }
 
@@ -49,8 +76,10 @@ fn Planner.run(edit self) {
   }
 }
 
-// Finds the hopeless planets, and the least length that each of the others could have.
-fn Planner.try_each_alone(edit self, edit goal: Goal) {
+// Finds the hopeless planets, and the least length that each of the others could have. If all of
+// them have a train, it returns the goal that any plan meets.
+fn Planner.try_each_alone(edit self) -> Goal? {
+  var goal = @sharer.loosest_goal()
   for edit wish in goal.wishes {
     match @sharer.find(Goal { wishes: [wish], most_wheels: goal.most_wheels }) {
       :found(trains) => wish.least_stages = trains[0].stages.size
@@ -58,6 +87,8 @@ fn Planner.try_each_alone(edit self, edit goal: Goal) {
       :unknown => @outcome.stop = :too_many_halves
     }
   }
+
+  if @outcome.stopped_early() or not @outcome.hopeless.is_empty() { none } else { goal }
 }
 
 // Finds the fewest wheels, and holds the goal to that. Working down soon gives a good plan, in case

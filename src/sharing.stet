@@ -33,6 +33,7 @@ pub type Sharer {
   pub readonly catalog: Catalog,
   most_stages: StageCount,
   pub effort: Effort,
+  most_room: Size,
   goal: Goal = Goal { wishes: [], most_wheels: 0 },
   stock: Stock,
   picks: List<Pick> = [],
@@ -44,8 +45,15 @@ pub fn Sharer.new(orrery: Orrery, most_stages: StageCount, limits: Limits) -> Sh
     catalog: Catalog(orrery, limits),
     most_stages,
     effort: Effort(limits.effort),
+    most_room: limits.most_room,
     stock: Stock(orrery.drawer),
   }
+}
+
+// Replaces the limits on its effort, and on the length of a list.
+pub fn Sharer.allow(edit self, effort: Size, most_room: Size) {
+  @effort = Effort(effort)
+  @most_room = most_room
 }
 
 // The goal that any qualifying trains meet.
@@ -165,8 +173,8 @@ fn Sharer.try_length(edit self, take seat: Seat, take others: List<Seat>, spare:
     }
 
     // The list was cut short, so it's tried again with more room.
-    if room == limits.most_room { fail TooLarge {} }
-    room = min(8 * max(room, seat.usable.size), limits.most_room)
+    if room == @most_room { fail TooLarge {} }
+    room = min(8 * max(room, seat.usable.size), @most_room)
     seat = @relisted(seat, bar, room)
   }
 }
@@ -200,7 +208,7 @@ fn Sharer.try_choice(
 // branches have taken `spent`, a part as much goes on longer lists for the rest to share.
 fn Sharer.fill_out(edit self, edit seats: [Seat], spent: Int) {
   cut_short = seats.count(seat => not seat.has_all)
-  room = min(spent / 20_000 / (cut_short + 1), @catalog.limits.most_room / 8)
+  room = min(spent / 20_000 / (cut_short + 1), @most_room / 8)
   for edit seat in seats {
     products = @catalog.product_count(seat.stage_count) else continue
     if not seat.has_all and 4 * seat.usable.size < room and 50 * products < spent {
@@ -247,9 +255,5 @@ fn Sharer.teeth_to_spare(edit self, seats: [Seat], spare: Int) -> Int? {
 
 // Idlers are handed out last, in the planets' order, each the smallest wheel that's left.
 fn Sharer.trains(edit self) -> List<Train> {
-  @picks.sorted_by(pick => pick.wish).map(pick => {
-    idler = @stock.smallest(Int(pick.needs_idler))
-    @stock.remove(idler)
-    pick.choice.train(idler.first())
-  })
+  @picks.sorted_by(pick => pick.wish).map(pick => pick.choice.finish(pick.needs_idler, edit @stock))
 }

@@ -1,0 +1,214 @@
+// Finds the best plan for a drawer that's mostly cut, and never gives up for want of effort.
+//
+// The planets only compete for the few odd wheels. So it finds each planet's best train from each
+// hand of those, one length at a time, and then the best way to deal them out.
+import ./assemble { total }
+import ./catalog { Catalog }
+import ./choices { Choice, Halves, Listing }
+import ./drawer { Teeth }
+import ./effort { Effort, endless }
+import ./fraction { Fraction }
+import ./halves { StageCount }
+import ./pairs { Score }
+import ./sharing { Wish }
+import ./steepness { Demand }
+import ./stock { Stock }
+import ./train { Train }
+
+// `trains` is the best plan at the lengths that could be searched. `has_skipped` says that one with
+// too many half trains might have given a better.
+pub data Dealt { trains: List<Train>?, has_skipped: Bool }
+
+// The wishes are in the planets' order. Each is for any train that qualifies, and its least length
+// has been listed in the catalog.
+pub fn best_plan(catalog: Catalog, wishes: [Wish], most_stages: StageCount) -> Dealt {
+  var dealer = Dealer(catalog, wishes, most_stages)
+  for stage_count in 1..most_stages + 1 {
+    if dealer.is_settled() { break }
+    if not dealer.search(stage_count) {
+      return Dealt { trains: dealer.trains(stage_count - 1), has_skipped: true }
+    }
+  }
+
+  Dealt { trains: dealer.trains(most_stages), has_skipped: false }
+}
+
+// Some of the odd wheels, and the stock that they make with all that can be cut.
+type Hand { wheels: List<Teeth>, stock: Stock }
+
+// A hand's place in the list has a bit for each of its wheels, so it comes after its parts.
+fn every_hand(catalog: Catalog) -> List<Hand> {
+  odd = catalog.orrery.drawer.odd_wheels()
+  var hands: List<Hand> = [Hand { wheels: [], stock: catalog.whole }]
+  hands[0].stock.remove(odd)
+  for teeth in odd {
+    hands.append(hands.map(hand => {
+      var larger = Hand { wheels: hand.wheels + [teeth], stock: hand.stock }
+      larger.stock.put_back([teeth])
+      larger
+    }))
+  }
+
+  hands
+}
+
+fn parts_of(hand: Int) -> List<Int> {
+  List.filled_by(hand + 1, part => part).filter(part => (part & hand) == part)
+}
+
+// A planet's best train from one hand, which has no shorter one that qualifies. Until `choice` is
+// known, the score is the best that could be hoped for.
+type Prospect {
+  stage_count: Int,
+  choice: Choice? = none,
+  score: Score = Score.just_below(Fraction(0, 1)),
+}
+
+fn Prospect.is_open_at(self, stage_count: Int) -> Bool {
+  @choice is none and @stage_count == stage_count
+}
+
+// The hands that the first few planets' trains are made from. The totals count their idlers too.
+type Deal { hands: List<Int> = [], wheel_count: Int = 0, teeth: Int = 0 }
+
+type Dealer {
+  catalog: read Catalog,
+  wishes: [Wish],
+  most_stages: StageCount,
+  hands: List<Hand>,
+  prospects: List<List<Prospect>> = [],  // By planet, and then by hand.
+}
+
+fn Dealer.new(catalog: Catalog, wishes: [Wish], most_stages: StageCount) -> Dealer {
+  var dealer = Dealer { catalog, wishes, most_stages, hands: every_hand(catalog) }
+  for planet, wish in wishes {
+    dealer.prospects.push(dealer.hands.map(hand => dealer.hope(planet, hand, wish.least_stages)))
+    listing = catalog.listed(planet, wish.least_stages)
+    dealer.learn(planet, dealer.hands.size - 1, wish.least_stages, listing)
+  }
+
+  dealer
+}
+
+// ## Each planet's best train from each hand
+
+// The first length from `least` on that could be steep enough, which may be past the longest.
+fn Dealer.hope(self, planet: Size, hand: Hand, least: Int) -> Prospect {
+  needed = steepness.least(@catalog.target(planet), @wishes[planet].below.miss)
+  var demand = Demand { steepness: needed, stage_count: least, more_stages: 0, next_wheels: 0 }
+  while demand.stage_count <= @most_stages and not steepness.might_meet(hand.stock, [demand], 0) {
+    demand.stage_count += 1
+  }
+
+  Prospect { stage_count: demand.stage_count }
+}
+
+// Settles every prospect of this length, or returns false if it has too many half trains. The
+// larger hands go first, since their lists often serve the smaller ones too.
+fn Dealer.search(edit self, stage_count: StageCount) -> Bool {
+  var effort = Effort(endless)
+  for hand in reverse 0..@hands.size {
+    if not @prospects.any(by_hand => by_hand[hand].is_open_at(stage_count)) { continue }
+
+    stock = copy @hands[hand].stock
+    found = Halves.of(stock, stage_count, @catalog.limits.products, edit effort) else return false
+    for planet, wish in @wishes {
+      var room = min(64, @catalog.limits.first_room)
+      while @prospects[planet][hand].is_open_at(stage_count) {
+        listing = found.list(stock, @catalog.target(planet), wish.below, room, edit effort)
+        @learn(planet, hand, stage_count, listing)
+        room *= 8
+      }
+    }
+  }
+
+  true
+}
+
+// Takes what a list of trains from one hand shows about that hand, and about any part of it.
+fn Dealer.learn(edit self, planet: Size, listed: Int, stage_count: StageCount, listing: Listing) {
+  for at, hand in @hands {
+    if not @prospects[planet][at].is_open_at(stage_count) { continue }
+    if not @hands[listed].stock.has(hand.wheels) { continue }
+
+    if listing.choices.first_where(choice => hand.stock.has(choice.item.wheels)) is some(best) {
+      @prospects[planet][at] = Prospect { stage_count, choice: best.item, score: best.score }
+    } else if listing.has_all_below(@wishes[planet].below) {
+      @prospects[planet][at] = @hope(planet, hand, stage_count + 1)
+    }
+  }
+}
+
+// ## The best way to deal
+
+// Whether there's no deal, or the best one beats all that could be hoped for from more searching.
+fn Dealer.is_settled(self) -> Bool {
+  deal = @best_deal(@most_stages) else return true
+  not @chosen(deal).has(none)
+}
+
+fn Dealer.chosen(self, deal: Deal) -> List<Choice?> {
+  List.filled_by(deal.hands.size, planet => @prospects[planet][deal.hands[planet]].choice)
+}
+
+// Of two deals from the same wheels, the better stays so whatever the later planets are given. So
+// it's enough to keep the best from each hand, as the planets are added in turn.
+fn Dealer.best_deal(self, longest: Int) -> Deal? {
+  var deals: List<Deal?> = @hands.map(_ => some(Deal {}))
+  for planet in 0..@wishes.size {
+    deals = List.filled_by(@hands.size, pool => {
+      var best: Deal? = none
+      for given in parts_of(pool) {
+        earlier = deals[pool - given] else continue
+        for hand in parts_of(given) {
+          if @prospects[planet][hand].stage_count > longest { continue }
+          deal = @extended(earlier, hand, spare: given - hand)
+          if best is not some(rival) or @is_better(deal, rival) { best = deal }
+        }
+      }
+
+      best
+    })
+  }
+
+  deals[@hands.size - 1]
+}
+
+// The next planet makes its train from `hand`, and takes any idler from `spare`.
+fn Dealer.extended(self, deal: Deal, hand: Int, spare: Int) -> Deal {
+  planet = deal.hands.size
+  prospect = @prospects[planet][hand]
+  idler = @hands[spare].stock.smallest(Int(@needs_idler(planet, prospect.stage_count)))
+  Deal {
+    hands: deal.hands + [hand],
+    wheel_count: deal.wheel_count + 2 * prospect.stage_count + idler.size,
+    teeth: deal.teeth + prospect.score.teeth + total(idler),
+  }
+}
+
+fn Dealer.needs_idler(self, planet: Size, stage_count: Size) -> Bool {
+  train.needs_idler(stage_count, @catalog.orrery.planets[planet].direction)
+}
+
+// The fewest wheels decide, then each planet's accuracy, and then the fewest teeth.
+fn Dealer.is_better(self, a: Deal, b: Deal) -> Bool {
+  if a.wheel_count != b.wheel_count { return a.wheel_count < b.wheel_count }
+
+  for planet, by_hand in @prospects[..a.hands.size] {
+    order = by_hand[a.hands[planet]].score.miss.compare(by_hand[b.hands[planet]].score.miss)
+    if order != 0 { return order < 0 }
+  }
+
+  a.teeth < b.teeth
+}
+
+// The best plan with no train over `longest` stages, once those that could matter are known.
+fn Dealer.trains(self, longest: Int) -> List<Train>? {
+  chosen = @chosen(try @best_deal(longest)).map(choice => choice else panic("it's been searched"))
+  var stock = copy @catalog.whole
+  for choice in chosen { stock.remove(choice.wheels) }
+
+  List.filled_by(chosen.size, planet => {
+    chosen[planet].finish(@needs_idler(planet, chosen[planet].drivers.size), edit stock)
+  })
+}
