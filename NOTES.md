@@ -53,6 +53,7 @@
   `--planet` is a mistake.
 - A plan has the fewest wheels in all. Then each planet in turn is as accurate as it can be, and then
   the fewest teeth win. Its idlers are handed out last, in the planets' order.
+- If two plans are equal in all of those, either may be shown, but it's the same one on every run.
 - A plan that stopped early says so and exits with 0, and none of its trains could be swapped for a
   simpler and more accurate one. Stopping with no plan exits with 4.
 - A search that stops before it can tell for every planet exits with 4, and names those that are known

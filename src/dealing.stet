@@ -16,8 +16,8 @@ import ./stock { Stock }
 import ./train { Train }
 
 // `trains` is the best plan at the lengths that could be searched. `has_skipped` says that one with
-// too many half trains might have given a better.
-pub data Dealt { trains: List<Train>?, has_skipped: Bool }
+// too many half trains might have given a better, and `is_tied` that another plan is just as good.
+pub data Dealt { trains: List<Train>? = none, has_skipped: Bool = false, is_tied: Bool = false }
 
 // The wishes are in the planets' order. Each is for any train that qualifies, and its least length
 // has been listed in the catalog.
@@ -26,11 +26,11 @@ pub fn best_plan(catalog: Catalog, wishes: [Wish], most_stages: StageCount) -> D
   for stage_count in 1..most_stages + 1 {
     if dealer.is_settled() { break }
     if not dealer.search(stage_count) {
-      return Dealt { trains: dealer.trains(stage_count - 1), has_skipped: true }
+      return Dealt { ..dealer.dealt(stage_count - 1), has_skipped: true }
     }
   }
 
-  Dealt { trains: dealer.trains(most_stages), has_skipped: false }
+  dealer.dealt(most_stages)
 }
 
 // Some of the odd wheels, and the stock that they make with all that can be cut.
@@ -69,7 +69,7 @@ fn Prospect.is_open_at(self, stage_count: Int) -> Bool {
 }
 
 // The hands that the first few planets' trains are made from. The totals count their idlers too.
-type Deal { hands: List<Int> = [], wheel_count: Int = 0, teeth: Int = 0 }
+type Deal { hands: List<Int> = [], wheel_count: Int = 0, teeth: Int = 0, is_tied: Bool = false }
 
 type Dealer {
   catalog: read Catalog,
@@ -163,7 +163,7 @@ fn Dealer.best_deal(self, longest: Int) -> Deal? {
         for hand in parts_of(given) {
           if @prospects[planet][hand].stage_count > longest { continue }
           deal = @extended(earlier, hand, spare: given - hand)
-          if best is not some(rival) or @is_better(deal, rival) { best = deal }
+          best = if take best is some(rival) { @better(rival, deal) } else { deal }
         }
       }
 
@@ -183,6 +183,7 @@ fn Dealer.extended(self, deal: Deal, hand: Int, spare: Int) -> Deal {
     hands: deal.hands + [hand],
     wheel_count: deal.wheel_count + 2 * prospect.stage_count + idler.size,
     teeth: deal.teeth + prospect.score.teeth + total(idler),
+    is_tied: deal.is_tied,
   }
 }
 
@@ -191,24 +192,30 @@ fn Dealer.needs_idler(self, planet: Size, stage_count: Size) -> Bool {
 }
 
 // The fewest wheels decide, then each planet's accuracy, and then the fewest teeth.
-fn Dealer.is_better(self, a: Deal, b: Deal) -> Bool {
-  if a.wheel_count != b.wheel_count { return a.wheel_count < b.wheel_count }
-
+fn Dealer.better(self, take a: Deal, take b: Deal) -> Deal {
+  var order = a.wheel_count - b.wheel_count, is_tied = a.is_tied or b.is_tied
   for planet, by_hand in @prospects[..a.hands.size] {
-    order = by_hand[a.hands[planet]].score.miss.compare(by_hand[b.hands[planet]].score.miss)
-    if order != 0 { return order < 0 }
+    if order != 0 { break }
+
+    (hand, other) = (a.hands[planet], b.hands[planet])
+    order = by_hand[hand].score.miss.compare(by_hand[other].score.miss)
+    if by_hand[hand].choice != by_hand[other].choice { is_tied = true }
   }
 
-  a.teeth < b.teeth
+  if order == 0 { order = a.teeth - b.teeth }
+  if order == 0 { Deal { ..a, is_tied } } else if order < 0 { a } else { b }
 }
 
 // The best plan with no train over `longest` stages, once those that could matter are known.
-fn Dealer.trains(self, longest: Int) -> List<Train>? {
-  chosen = @chosen(try @best_deal(longest)).map(choice => choice else panic("it's been searched"))
+fn Dealer.dealt(self, longest: Int) -> Dealt {
+  deal = @best_deal(longest) else return Dealt {}
+  chosen = @chosen(deal).map(choice => choice else panic("it's been searched"))
   var stock = copy @catalog.whole
   for choice in chosen { stock.remove(choice.wheels) }
 
-  List.filled_by(chosen.size, planet => {
+  trains = List.filled_by(chosen.size, planet => {
     chosen[planet].finish(@needs_idler(planet, chosen[planet].drivers.size), edit stock)
   })
+
+  Dealt { trains, is_tied: deal.is_tied }
 }

@@ -4,14 +4,12 @@
 import ./catalog { Limits }
 import ./dealing
 import ./effort { TooLarge, endless }
+import ./fraction { Fraction }
 import ./halves { StageCount }
 import ./pairs { Score }
 import ./plan { Orrery }
 import ./sharing { Goal, Sharer }
 import ./train { Train }
-
-// The effort that backtracking gets before the odd wheels are dealt, if the drawer is mostly cut.
-const head_start = 2_000_000_000
 
 // Why a search stopped early: a length had too many half trains, or it grew too large in some other
 // way, or both.
@@ -39,6 +37,7 @@ type Planner {
   limits: Limits,
   sharer: Sharer,
   outcome: Outcome = Outcome {},
+  unbeaten: List<Train>? = none,  // A plan that's known to be as good as any.
 }
 
 fn Planner.run(edit self) {
@@ -51,14 +50,20 @@ fn Planner.run(edit self) {
 
 // Backtracking is quicker for most orreries, so it goes first. But dealing is sure to finish.
 fn Planner.see_through(edit self, goal: Goal) {
-  if @finishes_within(min(@limits.effort, head_start), goal) { return }
+  if @finishes_within(min(@limits.effort, @limits.head_start), goal) { return }
 
   dealt = dealing.best_plan(@sharer.catalog, goal.wishes, @most_stages)
+
+  // A tie goes the way that backtracking takes it, so that it doesn't depend on the head start.
+  @unbeaten = dealt.trains
+  if dealt.is_tied and not dealt.has_skipped and @finishes_within(@limits.effort, goal) { return }
+
   @outcome = Outcome { trains: dealt.trains }
   if dealt.has_skipped { @outcome.stop = :too_many_halves }
 }
 
 fn Planner.finishes_within(edit self, effort: Size, goal: Goal) -> Bool {
+  @outcome = Outcome {}
   @sharer.allow(effort, @limits.most_room)
   @improve(goal) catch TooLarge(_) { return false }
   not @outcome.stopped_early()
@@ -115,7 +120,7 @@ fn Planner.make_simple(edit self, edit goal: Goal) {
 // Finds the planet's least miss, and holds it to that from then on.
 fn Planner.make_accurate(edit self, planet: Size, edit goal: Goal) {
   loop {
-    miss = @best()[planet].ratio().distance(@orrery.planets[planet].target.ratio)
+    miss = @miss(planet, @best())
     goal.wishes[planet].below = Score.just_below(miss)
     if miss.is_positive() and @meets(goal) { continue }
 
@@ -127,6 +132,8 @@ fn Planner.make_accurate(edit self, planet: Size, edit goal: Goal) {
 
 // Returns whether a plan meets the goal, and keeps it if so.
 fn Planner.meets(edit self, goal: Goal) -> Bool {
+  if @unbeaten is some(trains) and not @satisfies(trains, goal) { return false }
+
   match @sharer.find(goal) {
     :found(trains) => {
       @outcome.trains = trains
@@ -137,6 +144,16 @@ fn Planner.meets(edit self, goal: Goal) -> Bool {
   }
 
   false
+}
+
+fn Planner.satisfies(self, trains: [Train], goal: Goal) -> Bool {
+  trains.sum(found => found.wheel_count()) <= goal.most_wheels
+    and trains.sum(found => found.total_teeth()) <= (goal.most_teeth else Int.max_value())
+    and goal.wishes.all(wish => Score.just_below(@miss(wish.planet, trains)).is_below(wish.below))
+}
+
+fn Planner.miss(self, planet: Size, trains: [Train]) -> Fraction {
+  trains[planet].ratio().distance(@orrery.planets[planet].target.ratio)
 }
 
 fn Planner.best(self) -> List<Train> { @outcome.trains else panic("a plan has been found") }

@@ -271,3 +271,11 @@ test "with up to four odd wheels, only a length that could matter stops the sear
   // A planet gains nothing from a longer train than one that can be cut.
   expect not outcome.stopped_early() or plan(cut_alone, searched).trains is none
 }
+
+test "a tie goes the same way, whether or not the odd wheels are dealt" (seed: u64) {
+  set_time_limit(120s)
+  var rng = random.new(seed)
+  puzzle = Puzzle.with_cut(edit rng, 8)
+  expect plan(puzzle.orrery(), puzzle.most_stages, Limits { head_start: 0 })
+    == plan(puzzle.orrery(), puzzle.most_stages, Limits { head_start: endless })
+}
