@@ -272,10 +272,17 @@ test "with up to four odd wheels, only a length that could matter stops the sear
   expect not outcome.stopped_early() or plan(cut_alone, searched).trains is none
 }
 
+// Exact trains for a few round ratios, from a range that's wide enough to make most of them. The
+// small wheels then only save teeth, and often save as many for one planet as for another.
 test "a tie goes the same way, whether or not the odd wheels are dealt" (seed: u64) {
   set_time_limit(120s)
   var rng = random.new(seed)
-  puzzle = Puzzle.with_cut(edit rng, 8)
-  expect plan(puzzle.orrery(), puzzle.most_stages, Limits { head_start: 0 })
-    == plan(puzzle.orrery(), puzzle.most_stages, Limits { head_start: endless })
+  wanted = List.filled_by(2 + rng.below(5), _ => {
+    (Fraction(1 + rng.below(3), 1 + rng.below(6)), Direction.all[rng.below(2)])
+  })
+
+  drawer = Drawer.parse(["8-24"], List.filled_by(1 + rng.below(4), _ => "{4 + rng.below(4)}"))
+  orrery = orrery_of(wanted, Fraction(1, 1_000_000), drawer)
+  expect plan(orrery, 3, Limits { head_start: 0 })
+    == plan(orrery, 3, Limits { head_start: endless })
 }
