@@ -13,7 +13,7 @@ import ./stock { Stock }
 // Only tests change these.
 pub data Limits {
   effort: Size = 30_000_000_000,
-  head_start: Size = 2_000_000_000,  // What backtracking gets before a few odd wheels are dealt.
+  head_start: Size = 500_000_000,  // What backtracking gets before a few odd wheels are dealt.
   products: Size = search.max_products,  // A length with more half trains isn't searched.
   first_room: Size = 4096,  // How many trains are listed from the whole drawer.
   most_room: Size = 1 << 19,  // No list is longer, which bounds the memory.

@@ -8,7 +8,7 @@ import ./choices { Choice, Halves, Listing }
 import ./drawer { Teeth }
 import ./effort { Effort, endless }
 import ./fraction { Fraction }
-import ./halves { StageCount }
+import ./halves { StageCount, Tiers }
 import ./pairs { Score }
 import ./sharing { Wish }
 import ./steepness { Demand }
@@ -106,12 +106,18 @@ fn Dealer.hope(self, planet: Size, hand: Hand, least: Int) -> Prospect {
 // Settles every prospect of this length, or returns false if it has too many half trains. The
 // larger hands go first, since their lists often serve the smaller ones too.
 fn Dealer.search(edit self, stage_count: StageCount) -> Bool {
+  if not @prospects.any(by_hand => by_hand.any(prospect => prospect.is_open_at(stage_count))) {
+    return true
+  }
+
+  cut = Tiers.of(@hands[0].stock.drawer(), stage_count, @catalog.limits.products) else return false
+
   var effort = Effort(endless)
   for hand in reverse 0..@hands.size {
     if not @prospects.any(by_hand => by_hand[hand].is_open_at(stage_count)) { continue }
 
     stock = copy @hands[hand].stock
-    found = Halves.of(stock, stage_count, @catalog.limits.products, edit effort) else return false
+    found = Halves { stage_count, products: cut.products_with(@hands[hand].wheels) }
     for planet, wish in @wishes {
       var room = min(64, @catalog.limits.first_room)
       while @prospects[planet][hand].is_open_at(stage_count) {

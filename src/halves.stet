@@ -43,7 +43,22 @@ pub fn products(drawer: Drawer, count: StageCount, limit: Size) -> List<Int>? {
 
   claim if result is none { limit < max_teeth.power(count) }
 
-  // by_count[n] has the products of n of the wheels that have been added so far.
+  var tiers = try Tiers.of(drawer, count, limit)
+  tiers.by_count.pop()
+}
+
+// by_count[n] has the products of n of a drawer's wheels. With those, it's quick to add a few more.
+pub type Tiers { by_count: List<List<Int>> }
+  claim 2 <= @by_count.size <= max_stages + 1 and is_orderly(@by_count)
+
+// Returns none just when `products` does.
+pub fn Tiers.of(drawer: Drawer, count: StageCount, limit: Size) -> Tiers? {
+  claim if result is some(tiers) {
+    tiers.by_count.size == count + 1 and has_every_half(tiers.by_count[count], drawer, count)
+  }
+
+  claim if result is none { limit < max_teeth.power(count) }
+
   var by_count = List.filled(count + 1, List<Int>())
   by_count[0].push(1)
   proof nothing_is_added_yet(by_count, drawer)
@@ -58,7 +73,14 @@ pub fn products(drawer: Drawer, count: StageCount, limit: Size) -> List<Int>? {
   }
 
   proof every_size_is_done(by_count[count], count, drawer, sizes)
-  by_count.pop()
+  Tiers { by_count }
+}
+
+// The products that the drawer would have, if it had these wheels too.
+pub fn Tiers.products_with(self, wheels: [Teeth]) -> List<Int> {
+  var by_count = copy @by_count
+  for teeth in wheels { add_one(edit by_count, teeth) }
+  by_count.pop() else panic("there are two tiers at least")
 }
 
 // Adds as many wheels of one size as the drawer has, to the sizes that are `done`.

@@ -18,6 +18,19 @@ test "up to four odd wheels don't count toward the limit" {
   expect products(Drawer.parse([], ["4-5x999,7"]), 2, 3) is none
 }
 
+type Small = Int where 1 <= it <= 12
+
+test "adding wheels gives the products of a drawer that has them" (
+  cut: [Small; 2],
+  added: [Small; 4],
+  count: StageCount,
+) {
+  sizes = cut.map(teeth => "{teeth}")
+  tiers = Tiers.of(Drawer.parse(sizes, []), count, 999) else panic("there are few")
+  expect tiers.products_with(added.map(teeth => Teeth(teeth)))
+    == products(Drawer.parse(sizes, added.map(teeth => "{teeth}")), count, 999)
+}
+
 fn ways_to_make(product: Int, count: StageCount, sizes: [Teeth]) -> List<List<Teeth>> {
   var effort = Effort(0)
   factorings(product, count, sizes.sorted(), edit effort)
