@@ -272,6 +272,21 @@ test "with up to four odd wheels, only a length that could matter stops the sear
   expect not outcome.stopped_early() or plan(cut_alone, searched).trains is none
 }
 
+test "a length that's too large only stops the search if a planet could need it" {
+  // A quarter takes the only 40, or else two stages, and only one stage is within the limit.
+  drawer = Drawer.parse(["10,11,20"], ["40"])
+  quarter = (Fraction(1, 4), Direction.opposite)
+  half = (Fraction(1, 2), Direction.opposite)
+  limits = Limits { effort: each(0, endless), products: 3 }
+
+  outcome = plan(orrery_of([quarter, half], Fraction(1, 1000), drawer), 2, limits)
+  expect outcome.stop is none
+    and outcome.trains is some(trains)
+    and trains.map(found => found.wheels()) == [[10, 40], [10, 20]]
+  expect plan(orrery_of([quarter, quarter], Fraction(1, 1000), drawer), 2, limits)
+    == Outcome { stop: :too_many_halves }
+}
+
 // Exact trains for a few round ratios, from a range that's wide enough to make most of them. The
 // small wheels then only save teeth, and often save as many for one planet as for another.
 test "a tie goes the same way, whether or not the odd wheels are dealt" (seed: u64) {

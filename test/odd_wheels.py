@@ -5,7 +5,9 @@ from collections import Counter
 from plans import SKY, Orrery, first_planets
 from read_back import follow, read_shortlist
 
-SECONDS = 60  # Each run takes a few at most, which leaves room for a slow machine.
+# Each leaves room for a slow machine.
+QUICK = 10  # These runs take about a second.
+SLOW = 90  # These take under ten.
 
 NEPTUNE_WITH_127 = """\
 11 wheels: loses 1° in 3,718,556 years
@@ -23,9 +25,9 @@ CLOSING = (
 )
 
 
-def finished_plan(orrery, *options):
+def finished_plan(orrery, *options, seconds=QUICK):
     """Returns each planet's wheels, from the shaft on, and the lists of wheels."""
-    result = orrery.run(SECONDS, *options)
+    result = orrery.run(seconds, *options)
     assert result.returncode == 0 and result.stdout.endswith(CLOSING)
     if not options:
         orrery.read(result.stdout)
@@ -51,7 +53,7 @@ def nine_planets():
 
 def too_few_to_share():
     planets = {name: SKY[name] for name in ["Jupiter", "Saturn"]}
-    result = Orrery(planets, "1", Counter([6, 6, 6]), range(24, 81), "7").run(SECONDS)
+    result = Orrery(planets, "1", Counter([6, 6, 6]), range(24, 81), "7").run(QUICK)
     assert (result.returncode, result.stdout) == (1, "") and result.stderr.endswith(" share\n")
 
 
@@ -93,18 +95,42 @@ def with_a_chosen_idler():
 def one_more_wheel():
     """At five stages, --cut 12-120 is just within the ten million half trains."""
     orrery = Orrery({"Neptune": "60182"}, "10", Counter([127]), range(12, 121), "1", stages=5)
-    result = orrery.run(SECONDS)
+    result = orrery.run(SLOW)
     lists = "Wheels in all: 11\nFrom the drawer: 127\nTo cut: 12x5,15,104,111,112,114\n"
     plan = f"Neptune, the same way round\n{NEPTUNE_WITH_127}{lists}Left in the drawer: none\n\n"
     assert (result.returncode, result.stdout) == (0, plan + CLOSING)
 
     options = ["--cut", "12-120", "--own", "127", "--stages", "5"]
-    _, output = read_shortlist("60182", "1", False, options, orrery.supply(), SECONDS)
+    _, output = read_shortlist("60182", "1", False, options, orrery.supply(), SLOW)
     assert output.endswith(NEPTUNE_WITH_127 + CLOSING)
 
 
+def alike_planets():
+    """Without an odd wheel, each takes six stages. The first gets the most accurate train."""
+    planets = {f"Nodes {at}": SKY["Moon's nodes"] for at in range(12)}
+    orrery = Orrery(planets, "100", Counter([6, 9, 18, 500]), range(20, 81), "7", stages=5)
+    result = orrery.run(SLOW)
+    assert (result.returncode, result.stdout) == (1, "") and result.stderr.endswith(" share\n")
+
+    orrery.stages = 6
+    result = orrery.run(SLOW)
+    assert result.returncode == 0 and result.stdout.endswith(CLOSING)
+    misses = [miss for _, miss in orrery.read(result.stdout)]
+    assert misses == sorted(misses) and misses[0] < misses[-1]
+
+
+def largest_plan():
+    """Twelve planets and four odd wheels, at the limit on half trains. --cut alone does worse."""
+    wheel_counts = []
+    for owned in [[], [8, 144, 240, 997]]:
+        orrery = Orrery(SKY, "10", Counter(owned), range(12, 121), "1", stages=5)
+        trains, _ = finished_plan(orrery, seconds=SLOW)
+        wheel_counts.append(sum(map(len, trains)))
+    assert wheel_counts[1] < wheel_counts[0]
+
+
 def too_many_to_cut():
-    result = Orrery({"Neptune": "60182"}, "10", Counter(), range(12, 131), "1", 5).run(SECONDS)
+    result = Orrery({"Neptune": "60182"}, "10", Counter(), range(12, 131), "1", 5).run(SLOW)
     assert (result.returncode, result.stdout) == (4, "")
     assert result.stderr.endswith("stopped early, before it found a plan: list fewer sizes\n")
 
@@ -115,4 +141,6 @@ if __name__ == "__main__":
     fewest_wheels()
     with_a_chosen_idler()
     one_more_wheel()
+    alike_planets()
+    largest_plan()
     too_many_to_cut()
