@@ -1,11 +1,9 @@
 # Notes
 
 ## Open questions
-- What if the size after `--idler` can't be cut, and there's no owned one to spare? Giving it to every
-  train would break rule 1, and leaving a train or the plan out would break rule 6 or 9. So just those
-  trains keep the idler that they'd have without the option. A warning on standard error says so, and
-  the exit code is still 0. Should `--idler 40` mean "and I can cut 40s" instead? For now, that takes
-  `--cut 40`, which may change the other wheels too.
+- May a tie between equally good plans go another way than it has so far? For now it doesn't, since a
+  search that finishes keeps its answer. With a few odd wheels, holding to that adds up to about 20
+  seconds to a hard search that ends in a tie.
 
 ## Rules that must always hold
 1. I'm never told to use a wheel more often than I can cut it or have it, and that counts the idler.
@@ -38,6 +36,8 @@
 - The idler sits in the last stage. Without `--idler`, it's the smallest wheel that's left.
 - `--idler` only swaps idlers, once the trains have been chosen. Idlers count toward the fewest teeth,
   on a shortlist and in a plan, at the sizes that they'd have without it.
+- `--idler 40` doesn't mean that I can cut 40s. That takes `--cut 40`, which may change the other
+  wheels too.
 - If a plan has too few wheels of the size after `--idler`, an idler that has that size already keeps
   it, and the spare ones go to the other planets in their order.
 - The smallest driver meshes with the smallest driven wheel, and so on up.
@@ -58,5 +58,7 @@
   simpler and more accurate one. Stopping with no plan exits with 4.
 - A search that stops before it can tell for every planet exits with 4, and names those that are known
   to have no train.
+- A length "could matter" to a plan if it's steep enough for a planet, and an exact train of that length
+  would give a better plan than the shorter ones do, or the only one.
 - With `--opposite`, a minus sign turns that planet the same way as the shaft.
 - Names are compared as they're written, so `Mars` and `mars` are two planets.

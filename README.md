@@ -52,7 +52,9 @@ slowest drawer known takes up to half a minute: dozens of single wheels, all pri
 
 An owned wheel is **odd** if its size isn't in `--cut`, so `8x2,365x2` is four of them beside
 `--cut 15-80`. With `--cut` and at most four odd wheels, only the half trains of `--cut` alone count
-toward the ten million. So adding those wheels never costs you a length.
+toward the ten million. So adding those wheels never costs you a length. The slowest such shortlist
+known takes about 20 seconds: `--cut 20-80 --own 977,983,991,997 --stages 6`, with two periods of 100
+characters.
 
 It exits with 1 if there are too few wheels for any train, with 2 for a mistake in the options, and
 with 3 if a result failed its recheck, which would be a bug.
@@ -98,7 +100,11 @@ ten or more planets, or with several that are as slow as Uranus. As for a shortl
 over ten million half trains isn't searched, and if that could matter, it counts as stopping early.
 
 With `--cut` and at most four odd wheels, the search never gives up for its size. It finds the best
-plan or shows that there's none, unless a length that could matter has too many half trains.
+plan or shows that there's none, unless a length that could matter has too many half trains. That
+takes seconds as a rule, but it has no limit on its time. The slowest such runs known take 45 to 50
+seconds. One is twelve planets of 180000 days, with `--shaft 1 --keep 100000 --stages 6`,
+`--own 7,127,131,1000`, and every size from 24 to 200 to cut that has no prime factor over 19.
+slow/slowest_odd_wheels.py times that and the slowest shortlist, and is run by hand.
 
 With exit code 4, the message says what to change. If a length had too many half trains, that's to
 list fewer sizes. If the search grew too large in any other way, it's a shorter `--keep`, fewer
@@ -172,6 +178,7 @@ Of the printed text, the proofs cover each train's count of wheels, drift and ra
   to the planet.
 - That the fewest teeth win between equals, which is compared with brute force up to three stages.
 - That the search only stops early past ten million half trains, and says so when it does.
+- That up to four odd wheels don't count toward those, and so never make the best train worse.
 - How long a search takes. test/speed.py times round and very steep ratios, which are hard cases.
 - That Python's ratios are in lowest terms, the digits of a printed ratio, and the "period about"
   figure.
@@ -200,6 +207,10 @@ itself, before it's turned into text. These are **only tested:**
 - That a search which stops early says so, stops in time and at the same point, and leaves no train
   that a simpler one could replace. slow/stopping.py tries that at full size, and is run by hand,
   since it takes two minutes.
+- That with `--cut` and up to four odd wheels, the search finishes with the best plan, and that those
+  wheels never lose a plan or make it worse. src/planner.tests tries drawn orreries with little or no
+  effort allowed, and test/odd_wheels.py tries some at full size.
+- The advice that comes with exit code 4.
 - Which names are refused, the order of the idlers, and the printed text with its lists of wheels.
 
 ### The idler's size
