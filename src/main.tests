@@ -29,11 +29,54 @@ test "a week from a daily shaft takes an idler, unless it may turn backward" wit
 }
 
 test "a miss too small for a float isn't called exact" with scenarios {
-  with_tool(() => {
-    result = run_command("--planet 2.0000000000000000000000001 --shaft 1 --cut 10-40")
-    expect result.stdout.contains("3 wheels: gains 1° in 304,205,") and result.exit_code == 0
-    expect not result.stdout.contains("exact")
-  })
+  arguments = "--planet 2.0000000000000000000000001 --shaft 1 --cut 10-40"
+  expected = CommandResult {
+    stdout: """
+      Target: 10000000000000000000000000/20000000000000000000000001 turns of the planet for each turn of the shaft, the same way round.
+
+      3 wheels: gains 1° in 304,205,643,014,677,922,275 years
+        ratio 1/2, period about 2 days
+        10  on the shaft  drives  10  (idler)
+        10  (idler)       drives  20  on the planet
+
+      Wheels on the same arbor turn together. Drift is measured against the periods as entered.
+
+      """,
+  }
+
+  with_tool(() => { expect run_command(arguments) == expected })
+}
+
+test "a shaft's period may be a fraction, and a range of owned wheels may have a count"
+    with scenarios {
+  arguments = "--planet 29.530589 --shaft 1/24 --own 8-10x2,59,60,64,96,100x2,120"
+  expected = CommandResult {
+    stdout: """
+      Target: 125000/88591767 turns of the planet for each turn of the shaft, the same way round.
+
+      3 wheels: gains 1° in 0.00177 days
+        ratio 1/15, period about 0.625 days
+        8  on the shaft  drives    8  (idler)
+        8  (idler)       drives  120  on the planet
+
+      4 wheels: gains 1° in 0.0295 days
+        ratio 2/375, period about 7.8125 days
+        8  on the shaft  drives  100  on arbor A
+        8  on arbor A    drives  120  on the planet
+
+      7 wheels: gains 1° in 79.1 days
+        ratio 1/708, period about 29.5 days
+         8  on the shaft  drives   59  on arbor A
+         8  on arbor A    drives   64  on arbor B
+        10  on arbor B    drives    9  (idler)
+         9  (idler)       drives  120  on the planet
+
+      Wheels on the same arbor turn together. Drift is measured against the periods as entered.
+
+      """,
+  }
+
+  with_tool(() => { expect run_command(arguments) == expected })
 }
 
 test "--stages limits a train's length" with scenarios {
@@ -245,6 +288,120 @@ test "owned wheels are used before any are cut, and a minus sign reverses a plan
       From the drawer: 12,25
       To cut: 16,22,26,35x2,41,48x2,95,110,111
       Left in the drawer: 25x2,127,151
+
+      Wheels on the same arbor turn together. Drift is measured against the periods as entered.
+
+      """,
+  }
+
+  with_tool(() => { expect run_command(arguments) == expected })
+}
+
+test "a tie between plans from a drawer of old wheels keeps going one way" with scenarios {
+  arguments = "--planet Earth=365.25636 --planet Mars=686.98 --planet Mercury=87.9691 "
+    + "--shaft 365.25636 --keep 1 --own 12-13,20x2,42,54,79 --own 15-16x2,36 --idler 36"
+  expected = CommandResult {
+    stdout: """
+      Earth, the same way round
+      3 wheels: exact, never drifts
+        ratio 1/1, period about 365.25636 days
+        15  on the shaft  drives  36  (idler)
+        36  (idler)       drives  15  on the planet
+
+      Mars, the same way round
+      3 wheels: loses 1° in 72 years
+        ratio 42/79, period about 687.02982 days
+        42  on the shaft  drives  16  (idler)
+        16  (idler)       drives  79  on the planet
+
+      Mercury, the same way round
+      3 wheels: gains 1° in 1.58 years
+        ratio 54/13, period about 87.9320866667 days
+        54  on the shaft  drives  16  (idler)
+        16  (idler)       drives  13  on the planet
+
+      Wheels in all: 9
+      From the drawer: 13,15x2,16x2,36,42,54,79
+      To cut: none
+      Left in the drawer: 12,20x2
+
+      Wheels on the same arbor turn together. Drift is measured against the periods as entered.
+
+      """,
+    stderr: "orrery: --idler 36: 2 trains keep their usual idlers, as you can't cut that size and have too few to spare\n",
+  }
+
+  with_tool(() => { expect run_command(arguments) == expected })
+}
+
+test "a tie between plans with a few odd wheels keeps going one way" with scenarios {
+  arguments = "--planet D7=7 --planet D12=12 --planet D36=36 --planet D30=30 --planet D90=90 "
+    + "--planet D100=100 --planet D24=24 --planet D60=60 "
+    + "--shaft 1 --keep 100 --cut 24-72 --own 6x2,8,10"
+  expected = CommandResult {
+    stdout: """
+      D7, the same way round
+      4 wheels: exact, never drifts
+        ratio 1/7, period about 7 days
+        24  on the shaft  drives  63  on arbor A
+        24  on arbor A    drives  64  on the planet
+
+      D12, the same way round
+      3 wheels: exact, never drifts
+        ratio 1/12, period about 12 days
+         6  on the shaft  drives  24  (idler)
+        24  (idler)       drives  72  on the planet
+
+      D36, the same way round
+      8 wheels: exact, never drifts
+        ratio 1/36, period about 36 days
+        24  on the shaft  drives  54  on arbor A
+        24  on arbor A    drives  54  on arbor B
+        24  on arbor B    drives  64  on arbor C
+        24  on arbor C    drives  64  on the planet
+
+      D30, the same way round
+      8 wheels: exact, never drifts
+        ratio 1/30, period about 30 days
+        24  on the shaft  drives  48  on arbor A
+        24  on arbor A    drives  54  on arbor B
+        24  on arbor B    drives  60  on arbor C
+        24  on arbor C    drives  64  on the planet
+
+      D90, the same way round
+      4 wheels: exact, never drifts
+        ratio 1/90, period about 90 days
+        6  on the shaft  drives  60  on arbor A
+        8  on arbor A    drives  72  on the planet
+
+      D100, the same way round
+      8 wheels: exact, never drifts
+        ratio 1/100, period about 100 days
+        10  on the shaft  drives  60  on arbor A
+        24  on arbor A    drives  60  on arbor B
+        24  on arbor B    drives  60  on arbor C
+        24  on arbor C    drives  64  on the planet
+
+      D24, the same way round
+      7 wheels: exact, never drifts
+        ratio 1/24, period about 24 days
+        24  on the shaft  drives  64  on arbor A
+        24  on arbor A    drives  72  on arbor B
+        24  on arbor B    drives  24  (idler)
+        24  (idler)       drives  72  on the planet
+
+      D60, the same way round
+      8 wheels: exact, never drifts
+        ratio 1/60, period about 60 days
+        24  on the shaft  drives  60  on arbor A
+        24  on arbor A    drives  64  on arbor B
+        24  on arbor B    drives  72  on arbor C
+        24  on arbor C    drives  72  on the planet
+
+      Wheels in all: 50
+      From the drawer: 6x2,8,10
+      To cut: 24x22,48,54x3,60x6,63,64x7,72x6
+      Left in the drawer: none
 
       Wheels on the same arbor turn together. Drift is measured against the periods as entered.
 
@@ -542,6 +699,26 @@ test "the largest idler fits the columns" with scenarios {
       Wheels on the same arbor turn together. Drift is measured against the periods as entered.
 
       """,
+  }
+
+  with_tool(() => { expect run_command(arguments) == expected })
+}
+
+test "an idler's size outside --cut isn't taken to be one that can be cut" with scenarios {
+  arguments = "--planet 60182 --shaft 365.25636 --cut 12-30 --stages 1 --idler 40"
+  expected = CommandResult {
+    stdout: """
+      Target: 9131409/1504550000 turns of the planet for each turn of the shaft, the same way round.
+
+      3 wheels: gains 1° in 2.57 days
+        ratio 2/5, period about 913.1409 days
+        12  on the shaft  drives  12  (idler)
+        12  (idler)       drives  30  on the planet
+
+      Wheels on the same arbor turn together. Drift is measured against the periods as entered.
+
+      """,
+    stderr: "orrery: --idler 40: 1 train keeps its usual idler, as you can't cut that size and have too few to spare\n",
   }
 
   with_tool(() => { expect run_command(arguments) == expected })

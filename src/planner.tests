@@ -301,3 +301,34 @@ test "a tie goes the same way, whether or not the odd wheels are dealt" (seed: u
   expect plan(orrery, 3, Limits { head_start: 0 })
     == plan(orrery, 3, Limits { head_start: endless })
 }
+
+// ## Where a search stops
+
+// The least effort with which the search finds any plan, and the least with which it finishes.
+fn efforts_needed(orrery: Orrery, limits: Limits) -> [Int; 2] {
+  [
+    least_effort(effort => plan(orrery, 3, Limits { ..limits, effort }).trains is not none),
+    least_effort(effort => not plan(orrery, 3, Limits { ..limits, effort }).stopped_early()),
+  ]
+}
+
+fn least_effort(is_enough: fn(Size) -> Bool) -> Int {
+  var low = 0, high = 1 << 27
+  while low < high {
+    middle = (low + high) / 2
+    if is_enough(middle) { high = middle } else { low = middle + 1 }
+  }
+
+  low
+}
+
+// Any change to what a step costs, or to the order of the steps, moves these figures.
+test "a search stops at the point where it always has" {
+  set_time_limit(120s)
+  wanted = [17, 29, 29, 71].map(sixtieths => (Fraction(sixtieths, 60), Direction.same))
+  orrery = orrery_of(wanted, Fraction(1, 3000), Drawer.parse([], ["10-40"]))
+  expect efforts_needed(orrery, Limits {}) == [2_005_821, 2_249_066]
+
+  // These limits have it make its lists again, and fill them out.
+  expect efforts_needed(orrery, Limits { first_room: 2, patience: 0 }) == [1_535_520, 19_418_956]
+}

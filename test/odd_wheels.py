@@ -20,6 +20,36 @@ NEPTUNE_WITH_127 = """\
   12  (idler)       drives  127  on the planet
 
 """
+NEPTUNE_WITH_FIVE = """\
+Target: 1/60182 turns of the planet for each turn of the shaft, the same way round.
+
+3 wheels: gains 1° in 0.126 days
+  ratio 8/365, period about 45.625 days
+   8  on the shaft  drives   12  (idler)
+  12  (idler)       drives  365  on the planet
+
+4 wheels: gains 1° in 1.45 days
+  ratio 96/50005, period about 520.885416667 days
+   8  on the shaft  drives  137  on arbor A
+  12  on arbor A    drives  365  on the planet
+
+7 wheels: gains 1° in 17.4 days
+  ratio 1152/6550655, period about 5,686.33246528 days
+   8  on the shaft  drives  131  on arbor A
+  12  on arbor A    drives  137  on arbor B
+  12  on arbor B    drives   12  (idler)
+  12  (idler)       drives  365  on the planet
+
+8 wheels: gains 1° in 16,712 years
+  ratio 13824/831933185, period about 60,180.3519242 days
+   8  on the shaft  drives  127  on arbor A
+  12  on arbor A    drives  131  on arbor B
+  12  on arbor B    drives  137  on arbor C
+  12  on arbor C    drives  365  on the planet
+
+Wheels on the same arbor turn together. Drift is measured against the periods as entered.
+Trains of 5 or more stages weren't searched, as there are too many. List fewer sizes to reach them.
+"""
 CLOSING = (
     "Wheels on the same arbor turn together. Drift is measured against the periods as entered.\n"
 )
@@ -135,6 +165,22 @@ def too_many_to_cut():
     assert result.stderr.endswith("stopped early, before it found a plan: list fewer sizes\n")
 
 
+def hopeless_beside_too_many_to_cut():
+    """No train is steep enough for the precession, and Neptune needs a length that's too large."""
+    planets = {"Neptune": "60182", "Precession": "9413223"}
+    result = Orrery(planets, "10", Counter(), range(12, 131), "1", 5).run(SLOW)
+    assert (result.returncode, result.stdout) == (4, "")
+    assert result.stderr.endswith("drawer to itself, for Precession: list fewer sizes\n")
+
+
+def five_odd_wheels():
+    """With one more than four, their half trains count toward the ten million."""
+    options = ["--cut", "12-120", "--own", "8,127,131,137,365", "--stages", "5"]
+    supply = Orrery({}, "1", Counter([8, 127, 131, 137, 365]), range(12, 121)).supply()
+    _, output = read_shortlist("60182", "1", False, options, supply, SLOW)
+    assert output == NEPTUNE_WITH_FIVE
+
+
 if __name__ == "__main__":
     nine_planets()
     too_few_to_share()
@@ -144,3 +190,5 @@ if __name__ == "__main__":
     alike_planets()
     largest_plan()
     too_many_to_cut()
+    hopeless_beside_too_many_to_cut()
+    five_odd_wheels()
