@@ -6,19 +6,20 @@ import ./plan { max_planets }
 // No plan has more wheels than this.
 pub const plenty = max_planets * (2 * max_stages + 1)
 
-// `sizes` are the drawer's, including those that have run out.
-pub type Stock { left: List<Int>, sizes: List<Teeth> }
+// `left` counts the wheels by their size, and `sizes` are the drawer's, including those that have
+// run out.
+pub type Stock { left: List<Int>, sizes: List<Teeth>, cuttable: Frozen<Set<Teeth>> }
   claim is_rising(@sizes)
 
-// There's still plenty of a size that can be cut, whatever has been taken, and more than is counted
-// of any that's owned.
-const most_owned = 2 * plenty
+// Whatever a plan takes from this many wheels of a size, there's still plenty. So that's as many as
+// are worth cutting, or worth counting.
+const ample = 2 * plenty
 
 pub fn Stock.new(drawer: Drawer) -> Stock {
   var left = List.filled(max_teeth + 1, 0)
-  for teeth, held in drawer.owned { left[teeth] = min(held, most_owned) }
-  for teeth in drawer.cuttable { left[teeth] = most_owned + 2 * plenty }
-  Stock { left, sizes: drawer.sizes() }
+  for teeth, held in drawer.owned { left[teeth] = min(held, ample) }
+  for teeth in drawer.cuttable { left[teeth] = ample }
+  Stock { left, sizes: drawer.sizes(), cuttable: Frozen.of(drawer.cuttable) }
 }
 
 pub fn Stock.wheel_count(self) -> Int { @left.sum() }
@@ -32,7 +33,7 @@ pub fn Stock.sizes_left(self) -> List<Teeth> {
 pub fn Stock.drawer(self) -> Drawer {
   var drawer = Drawer {}
   for teeth in @sizes_left() {
-    if @left[teeth] > most_owned {
+    if @cuttable.has(teeth) {
       drawer.cuttable.add(teeth)
     } else {
       drawer.owned[teeth] = Size(@left[teeth])
