@@ -56,6 +56,12 @@ pub fn Drawer.is_mostly_cut(self) -> Bool {
   @cuttable.size > 0 and odd.sum(entry => i128(entry.value)) <= few_odd_wheels
 }
 
+// The sizes whose half trains count toward a search's limit. A few odd wheels don't, so that owning
+// them never costs the builder a length.
+pub fn Drawer.counted_sizes(self) -> List<Teeth> {
+  if @is_mostly_cut() { @sizes().filter(teeth => @cuttable.has(teeth)) } else { @sizes() }
+}
+
 // Each odd wheel of a drawer that's mostly cut, smallest first.
 pub fn Drawer.odd_wheels(self) -> List<Teeth> {
   require @is_mostly_cut()

@@ -34,8 +34,7 @@ pub spec fn has_every_half(products: [Int], drawer: Drawer, count: Int) -> Bool 
 }
 
 // Returns each product of `count` wheels that the drawer can supply together, once and in rising
-// order, or none if there are more than `limit`. If the drawer is mostly cut, those that take an
-// odd wheel don't count toward that.
+// order, or none if its `counted_sizes` alone give more than `limit`.
 pub fn products(drawer: Drawer, count: StageCount, limit: Size) -> List<Int>? {
   claim if result is some(found) {
     are_products(found, count) and has_every_half(found, drawer, count)
@@ -63,8 +62,8 @@ pub fn Tiers.of(drawer: Drawer, count: StageCount, limit: Size) -> Tiers? {
   by_count[0].push(1)
   proof nothing_is_added_yet(by_count, drawer)
 
-  is_mostly_cut = drawer.is_mostly_cut()
-  counted = drawer.sizes().filter(teeth => not is_mostly_cut or drawer.cuttable.has(teeth))
+  // The sizes that count go first, so that the limit is tested before any other is added.
+  counted = drawer.counted_sizes()
   sizes = counted + drawer.sizes().filter(teeth => not counted.has(teeth))
   for at, teeth in sizes {
     add_size(edit by_count, drawer, teeth, proof_only(sizes[..at]))
