@@ -5,6 +5,7 @@ import ./drift
 import ./effort { Effort, endless }
 import ./fraction { Fraction }
 import ./halves { StageCount }
+import ./outcome { Stop }
 import ./pairs { Score }
 import ./plan { Orrery }
 import ./search
@@ -74,8 +75,11 @@ fn Catalog.add_halves(edit self, stage_count: StageCount, edit effort: Effort) {
   }
 }
 
-// Whether any length that has been listed is too large to search.
-pub fn Catalog.has_too_many_halves(self) -> Bool { @halves.any((_, found) => found is none) }
+// The stop for a search that has grown too large. It never learned whether a length with too many
+// half trains would have mattered, so any that it listed counts.
+pub fn Catalog.reason_to_give_up(self) -> Stop {
+  if @halves.any((_, found) => found is none) { :both } else { :too_large }
+}
 
 // How many products a length that has been listed has, or none if it's too large to search.
 pub fn Catalog.product_count(self, stage_count: StageCount) -> Size? {

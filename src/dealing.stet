@@ -9,15 +9,16 @@ import ./drawer { Teeth }
 import ./effort { Effort, endless }
 import ./fraction { Fraction }
 import ./halves { StageCount, Tiers }
+import ./outcome { Outcome }
 import ./pairs { Score }
 import ./sharing { Wish }
 import ./steepness { Demand }
 import ./stock { Stock }
 import ./train { Train }
 
-// `trains` is the best plan at the lengths that could be searched. `has_skipped` says that one with
-// too many half trains might have given a better, and `is_tied` that another plan is just as good.
-pub data Dealt { trains: List<Train>? = none, has_skipped: Bool = false, is_tied: Bool = false }
+// `outcome` has the best plan at the lengths that could be searched, and has stopped early if
+// another length might have given a better. `is_tied` says that another plan is just as good.
+pub data Dealt { outcome: Outcome = Outcome {}, is_tied: Bool = false }
 
 // The wishes are in the planets' order. Each is for any train that qualifies, and its least length
 // has been listed in the catalog.
@@ -26,7 +27,9 @@ pub fn best_plan(catalog: Catalog, wishes: [Wish], most_stages: StageCount) -> D
   for stage_count in 1..most_stages + 1 {
     if dealer.is_settled() { break }
     if not dealer.search(stage_count) {
-      return Dealt { ..dealer.dealt(stage_count - 1), has_skipped: true }
+      var dealt = dealer.dealt(stage_count - 1)
+      dealt.outcome.stop = :too_many_halves
+      return dealt
     }
   }
 
@@ -223,5 +226,5 @@ fn Dealer.dealt(self, longest: Int) -> Dealt {
     chosen[planet].finish(@needs_idler(planet, chosen[planet].drivers.size), edit stock)
   })
 
-  Dealt { trains, is_tied: deal.is_tied }
+  Dealt { outcome: Outcome { trains }, is_tied: deal.is_tied }
 }

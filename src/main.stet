@@ -7,6 +7,7 @@ import ./drawer { Drawer, Teeth }
 import ./exact { Exact, Period, Years }
 import ./halves { StageCount }
 import ./idlers
+import ./outcome { Outcome, Stop }
 import ./plan { Orrery, Plan, Planet }
 import ./planets
 import ./planner
@@ -184,7 +185,7 @@ fn propose(
   0
 }
 
-fn explain_no_plan(outcome: planner.Outcome) -> u8 {
+fn explain_no_plan(outcome: Outcome) -> u8 {
   hopeless = "no train qualifies, even with the drawer to itself, for {outcome.hopeless.join(", ")}"
   match (outcome.stop, outcome.hopeless.is_empty()) {
     (none, true) => complain(no_train, "no plan: there are too few wheels to share")
@@ -196,7 +197,7 @@ fn explain_no_plan(outcome: planner.Outcome) -> u8 {
   }
 }
 
-fn advice(stop: planner.Stop) -> Text {
+fn advice(stop: Stop) -> Text {
   match stop {
     :too_many_halves => "list fewer sizes"
     :too_large => "try a shorter --keep, fewer planets or more wheels to cut"

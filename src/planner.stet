@@ -6,26 +6,16 @@ import ./dealing
 import ./effort { TooLarge, endless }
 import ./fraction { Fraction }
 import ./halves { StageCount }
+import ./outcome { Outcome }
 import ./pairs { Score }
 import ./plan { Orrery }
 import ./sharing { Goal, Sharer }
 import ./train { Train }
 
-// Why a search stopped early: a length had too many half trains, or it grew too large in some other
-// way, or both.
-pub type Stop = too_many_halves | too_large | both
-
-// `trains` is the best plan that was found, in the planets' order. `hopeless` names the planets
-// that were found to have no qualifying train, even with the drawer to themselves.
-pub data Outcome { trains: List<Train>? = none, hopeless: List<Text> = [], stop: Stop? = none }
-
-pub fn Outcome.stopped_early(self) -> Bool { @stop is not none }
-
 pub fn plan(orrery: Orrery, most_stages: StageCount, limits: Limits = Limits {}) -> Outcome {
   var planner = Planner { orrery, most_stages, limits, sharer: Sharer(orrery, most_stages, limits) }
   planner.run() catch TooLarge(_) {
-    has_too_many = planner.sharer.catalog.has_too_many_halves()
-    planner.outcome.stop = if has_too_many { :both } else { :too_large }
+    planner.outcome.stop = planner.sharer.catalog.reason_to_give_up()
   }
 
   planner.outcome
@@ -55,11 +45,14 @@ fn Planner.see_through(edit self, goal: Goal) {
   dealt = dealing.best_plan(@sharer.catalog, goal.wishes, @most_stages)
 
   // A tie goes the way that backtracking takes it, so that it doesn't depend on the head start.
-  @unbeaten = dealt.trains
-  if dealt.is_tied and not dealt.has_skipped and @finishes_within(@limits.effort, goal) { return }
+  @unbeaten = dealt.outcome.trains
+  if dealt.is_tied
+      and not dealt.outcome.stopped_early()
+      and @finishes_within(@limits.effort, goal) {
+    return
+  }
 
-  @outcome = Outcome { trains: dealt.trains }
-  if dealt.has_skipped { @outcome.stop = :too_many_halves }
+  @outcome = dealt.outcome
 }
 
 fn Planner.finishes_within(edit self, effort: Size, goal: Goal) -> Bool {
@@ -86,10 +79,13 @@ fn Planner.improve(edit self, take goal: Goal) {
 fn Planner.try_each_alone(edit self) -> Goal? {
   var goal = @sharer.loosest_goal()
   for edit wish in goal.wishes {
-    match @sharer.find(Goal { wishes: [wish], most_wheels: goal.most_wheels }) {
-      :found(trains) => wish.least_stages = trains[0].stages.size
-      :impossible => @outcome.hopeless.push(@orrery.planets[wish.planet].name)
-      :unknown => @outcome.stop = :too_many_halves
+    alone = @sharer.find(Goal { wishes: [wish], most_wheels: goal.most_wheels })
+    if alone.trains is some(trains) {
+      wish.least_stages = trains[0].stages.size
+    } else if alone.stopped_early() {
+      @outcome.stop = alone.stop
+    } else {
+      @outcome.hopeless.push(@orrery.planets[wish.planet].name)
     }
   }
 
@@ -134,16 +130,11 @@ fn Planner.make_accurate(edit self, planet: Size, edit goal: Goal) {
 fn Planner.meets(edit self, goal: Goal) -> Bool {
   if @unbeaten is some(trains) and not @satisfies(trains, goal) { return false }
 
-  match @sharer.find(goal) {
-    :found(trains) => {
-      @outcome.trains = trains
-      return true
-    }
-    :impossible => {}
-    :unknown => @outcome.stop = :too_many_halves
-  }
-
-  false
+  found = @sharer.find(goal)
+  if found.stopped_early() { @outcome.stop = found.stop }
+  trains = found.trains else return false
+  @outcome.trains = trains
+  true
 }
 
 fn Planner.satisfies(self, trains: [Train], goal: Goal) -> Bool {

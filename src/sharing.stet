@@ -9,6 +9,7 @@ import ./drawer { Teeth }
 import ./effort { Effort, TooLarge }
 import ./fraction { Fraction }
 import ./halves { StageCount }
+import ./outcome { Outcome, Stop }
 import ./pairs { Score, Scored }
 import ./plan { Orrery }
 import ./seat { Role, Seat, least_teeth }
@@ -23,9 +24,6 @@ pub data Wish { planet: Size, least_stages: StageCount, from: Score, below: Scor
 // one miss.
 pub data Goal { wishes: List<Wish>, most_wheels: Int, most_teeth: Int? = none }
 
-// `unknown` means that there's none, unless it has a length that's too large to search.
-pub type Answer = found(List<Train>) | impossible | unknown
-
 type Pick { wish: Size, choice: Choice, needs_idler: Bool }
 
 // The fields from `goal` on are for the goal in hand. `stock` is what the picks have left.
@@ -37,7 +35,7 @@ pub type Sharer {
   goal: Goal = Goal { wishes: [], most_wheels: 0 },
   stock: Stock,
   picks: List<Pick> = [],
-  has_skipped: Bool = false,
+  stop: Stop? = none,
 }
 
 pub fn Sharer.new(orrery: Orrery, most_stages: StageCount, limits: Limits) -> Sharer {
@@ -68,17 +66,18 @@ pub fn Sharer.loosest_goal(self) -> Goal {
   Goal { wishes, most_wheels: min(@catalog.whole.wheel_count(), stock.plenty) }
 }
 
-// The trains are in the order of the wishes.
-pub fn Sharer.find(edit self, goal: Goal) -> Answer fails TooLarge {
+// The trains are in the order of the wishes. It has only stopped early if it found none, and passed
+// over a length that has too many half trains.
+pub fn Sharer.find(edit self, goal: Goal) -> Outcome fails TooLarge {
   @goal = goal
   @stock = @catalog.whole
   @picks.clear()
-  @has_skipped = false
+  @stop = none
 
   seats = @roles().map(role => @seat(role, goal.wishes[role.wish].least_stages))
   spare = goal.most_wheels - seats.sum(seat => seat.wheel_count())
-  if spare >= 0 and @share(seats, spare) { return :found(@trains()) }
-  if @has_skipped { :unknown } else { :impossible }
+  if spare >= 0 and @share(seats, spare) { return Outcome { trains: @trains() } }
+  Outcome { stop: @stop }
 }
 
 fn Sharer.roles(self) -> List<Role> {
@@ -168,7 +167,7 @@ fn Sharer.try_length(edit self, take seat: Seat, take others: List<Seat>, spare:
 
     if seat.has_all or seat.listing.has_all_below(bar) { return none }
     if @catalog.product_count(seat.stage_count) is none {
-      @has_skipped = true
+      @stop = :too_many_halves
       return false
     }
 

@@ -11,10 +11,11 @@ fn shared(
 ) -> Text {
   orrery = orrery_of(wanted, Fraction(1, 1_000_000), Drawer.parse(cut, [own]))
   var sharer = Sharer(orrery, 3, limits)
-  match sharer.find(sharer.loosest_goal()) {
-    :found(trains) => "{trains.map(found => found.wheels())}"
-    :impossible => "impossible"
-    :unknown => "unknown"
+  outcome = sharer.find(sharer.loosest_goal())
+  match (outcome.trains, outcome.stop) {
+    (some(trains), none) => "{trains.map(found => found.wheels())}"
+    (none, none) => "impossible"
+    (_, some(stop)) => stop.name
   }
 }
 
@@ -42,14 +43,14 @@ test "idlers go in the planets' order, and there have to be enough" {
 test "a length that's too large to search isn't taken to have no train" {
   wanted: List<(Fraction, Direction)> = [(Fraction(1, 4), :same)]
   expect shared(wanted, "10,11,20,22") == "[[10, 20, 11, 22]]"
-  expect shared(wanted, "10,11,20,22", Limits { products: 4 }) == "unknown"
+  expect shared(wanted, "10,11,20,22", Limits { products: 4 }) == "too_many_halves"
   expect shared(wanted, "10,11,20,22", Limits { effort: 1000 }) fails TooLarge {}
 }
 
 test "owning many wheels isn't taken for being able to cut them" {
   wanted: List<(Fraction, Direction)> = [(Fraction(1, 4), :same)]
   expect shared(wanted, "22", Limits { products: 6 }, ["10,11,20"]) == "[[10, 20, 10, 20]]"
-  expect shared(wanted, "10-11x999,20x999,22", Limits { products: 6 }) == "unknown"
+  expect shared(wanted, "10-11x999,20x999,22", Limits { products: 6 }) == "too_many_halves"
 }
 
 test "planets that ask for the same aren't tried in every order" {
