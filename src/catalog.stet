@@ -5,32 +5,31 @@ import ./drift
 import ./effort { Effort, endless }
 import ./fraction { Fraction }
 import ./halves { StageCount }
+import ./limits { Budget }
 import ./outcome { Stop }
 import ./pairs { Score }
 import ./plan { Orrery }
-import ./search
 import ./stock { Stock }
 
-// Only tests change these.
-pub data Limits {
-  effort: Size = 30_000_000_000,
-  head_start: Size = 500_000_000,  // What backtracking gets before a few odd wheels are dealt.
-  products: Size = search.max_products,  // A length with more half trains isn't searched.
-  first_room: Size = 4096,  // How many trains are listed from the whole drawer.
-  most_room: Size = 1 << 19,  // No list is longer, which bounds the memory.
-  patience: Size = 4_000_000,  // The effort that branches may take before lists are filled out.
-}
-
+// A length with more than `most_products` half trains isn't searched, and a list from the whole
+// drawer has room for `first_room` trains.
 pub type Catalog {
   pub readonly orrery: read Orrery,
-  pub readonly limits: Limits,
+  pub readonly most_stages: StageCount,
+  pub readonly most_products: Size,
+  pub readonly first_room: Size,
   pub readonly whole: Stock,
   halves: Map<StageCount, Halves?> = Map(),
   listings: Map<(Size, StageCount), Frozen<Listing>> = Map(),
 }
 
-pub fn Catalog.new(orrery: Orrery, limits: Limits) -> Catalog {
-  Catalog { orrery, limits, whole: Stock(orrery.drawer) }
+pub fn Catalog.new(
+  orrery: Orrery,
+  most_stages: StageCount,
+  most_products: Size,
+  first_room: Size,
+) -> Catalog {
+  Catalog { orrery, most_stages, most_products, first_room, whole: Stock(orrery.drawer) }
 }
 
 pub fn Catalog.target(self, planet: Size) -> read Fraction { @orrery.planets[planet].target.ratio }
@@ -45,15 +44,15 @@ pub fn Catalog.listing(
   edit self,
   planet: Size,
   stage_count: StageCount,
-  edit effort: Effort,
+  edit budget: Budget,
 ) -> Frozen<Listing> {
   if @listings.get((planet, stage_count)) is some(known) { return known }
-  if not @halves.has(stage_count) { @add_halves(stage_count, edit effort) }
+  if not @halves.has(stage_count) { @add_halves(stage_count, edit budget) }
 
   var listing = Listing { choices: [], horizon: Score.just_below(Fraction(0, 1)) }
   if @halves[stage_count] is some(found) {
-    listing =
-      found.list(@whole, @target(planet), @qualifying_bar(planet), @limits.first_room, edit effort)
+    bar = @qualifying_bar(planet)
+    listing = found.list(@whole, @target(planet), bar, @first_room, edit budget.effort)
   }
 
   @listings.get_or_insert((planet, stage_count), Frozen.of(listing))
@@ -65,13 +64,12 @@ pub fn Catalog.listed(self, planet: Size, stage_count: StageCount) -> read Listi
 }
 
 // They're only paid for once they're known not to be too many, so that a length which is too large
-// never passes for a want of effort. A drawer that's mostly cut gets them free, as they could take
-// all of its head start.
-fn Catalog.add_halves(edit self, stage_count: StageCount, edit effort: Effort) {
+// never passes for a want of effort.
+fn Catalog.add_halves(edit self, stage_count: StageCount, edit budget: Budget) {
   var credit = Effort(endless)
-  @halves[stage_count] = Halves.of(@whole, stage_count, @limits.products, edit credit)
-  if @halves[stage_count] is not none and not @orrery.drawer.is_mostly_cut() {
-    effort.spend(endless - credit.left)
+  @halves[stage_count] = Halves.of(@whole, stage_count, @most_products, edit credit)
+  if @halves[stage_count] is not none and budget.pays_for_halves {
+    budget.effort.spend(endless - credit.left)
   }
 }
 
@@ -96,7 +94,7 @@ pub fn Catalog.listing_from(
   room: Size,
   edit effort: Effort,
 ) -> Frozen<Listing> {
-  found = Halves.of(stock, stage_count, @limits.products, edit effort)
+  found = Halves.of(stock, stage_count, @most_products, edit effort)
     else panic("part of the drawer has no more halves than all of it")
   Frozen.of(found.list(stock, @target(planet), bar, room, edit effort))
 }

@@ -6,7 +6,7 @@ import ./assemble { total }
 import ./catalog { Catalog }
 import ./choices { Choice, Halves, Listing }
 import ./drawer { Teeth }
-import ./effort { Effort, endless }
+import ./effort { Effort, TooLarge, endless }
 import ./fraction { Fraction }
 import ./halves { StageCount, Tiers }
 import ./outcome { Outcome }
@@ -22,9 +22,9 @@ pub data Dealt { outcome: Outcome = Outcome {}, is_tied: Bool = false }
 
 // The wishes are in the planets' order. Each is for any train that qualifies, and its least length
 // has been listed in the catalog.
-pub fn best_plan(catalog: Catalog, wishes: [Wish], most_stages: StageCount) -> Dealt {
-  var dealer = Dealer(catalog, wishes, most_stages)
-  for stage_count in 1..most_stages + 1 {
+pub fn best_plan(catalog: Catalog, wishes: [Wish]) -> Dealt {
+  var dealer = Dealer(catalog, wishes)
+  for stage_count in 1..catalog.most_stages + 1 {
     if dealer.is_settled() { break }
     if not dealer.search(stage_count) {
       var dealt = dealer.dealt(stage_count - 1)
@@ -33,7 +33,7 @@ pub fn best_plan(catalog: Catalog, wishes: [Wish], most_stages: StageCount) -> D
     }
   }
 
-  dealer.dealt(most_stages)
+  dealer.dealt(catalog.most_stages)
 }
 
 // Some of the odd wheels, and the stock that they make with all that can be cut.
@@ -77,13 +77,12 @@ type Deal { hands: List<Int> = [], wheel_count: Int = 0, teeth: Int = 0, is_tied
 type Dealer {
   catalog: read Catalog,
   wishes: [Wish],
-  most_stages: StageCount,
   hands: List<Hand>,
   prospects: List<List<Prospect>> = [],  // By planet, and then by hand.
 }
 
-fn Dealer.new(catalog: Catalog, wishes: [Wish], most_stages: StageCount) -> Dealer {
-  var dealer = Dealer { catalog, wishes, most_stages, hands: every_hand(catalog) }
+fn Dealer.new(catalog: Catalog, wishes: [Wish]) -> Dealer {
+  var dealer = Dealer { catalog, wishes, hands: every_hand(catalog) }
   for planet, wish in wishes {
     dealer.prospects.push(dealer.hands.map(hand => dealer.hope(planet, hand, wish.least_stages)))
     listing = catalog.listed(planet, wish.least_stages)
@@ -99,7 +98,8 @@ fn Dealer.new(catalog: Catalog, wishes: [Wish], most_stages: StageCount) -> Deal
 fn Dealer.hope(self, planet: Size, hand: Hand, least: Int) -> Prospect {
   needed = steepness.least(@catalog.target(planet), @wishes[planet].below.miss)
   var demand = Demand { steepness: needed, stage_count: least, more_stages: 0, next_wheels: 0 }
-  while demand.stage_count <= @most_stages and not steepness.might_meet(hand.stock, [demand], 0) {
+  while demand.stage_count <= @catalog.most_stages
+      and not steepness.might_meet(hand.stock, [demand], 0) {
     demand.stage_count += 1
   }
 
@@ -113,7 +113,7 @@ fn Dealer.search(edit self, stage_count: StageCount) -> Bool {
     return true
   }
 
-  cut = Tiers.of(@hands[0].stock.drawer(), stage_count, @catalog.limits.products) else return false
+  cut = Tiers.of(@hands[0].stock.drawer(), stage_count, @catalog.most_products) else return false
 
   var effort = Effort(endless)
   for hand in reverse 0..@hands.size {
@@ -122,9 +122,18 @@ fn Dealer.search(edit self, stage_count: StageCount) -> Bool {
     stock = copy @hands[hand].stock
     found = Halves { stage_count, products: cut.products_with(@hands[hand].wheels) }
     for planet, wish in @wishes {
-      var room = min(64, @catalog.limits.first_room)
+      var room = min(64, @catalog.first_room)
       while @prospects[planet][hand].is_open_at(stage_count) {
-        listing = found.list(stock, @catalog.target(planet), wish.below, room, edit effort)
+        listing = found.list(
+          stock,
+          @catalog.target(planet),
+          wish.below,
+          room,
+          edit effort,
+        ) catch TooLarge(_) {
+          panic("the effort has no limit")
+        }
+
         @learn(planet, hand, stage_count, listing)
         room *= 8
       }
@@ -152,7 +161,7 @@ fn Dealer.learn(edit self, planet: Size, listed: Int, stage_count: StageCount, l
 
 // Whether there's no deal, or the best one beats all that could be hoped for from more searching.
 fn Dealer.is_settled(self) -> Bool {
-  deal = @best_deal(@most_stages) else return true
+  deal = @best_deal(@catalog.most_stages) else return true
   not @chosen(deal).has(none)
 }
 

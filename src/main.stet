@@ -2,11 +2,11 @@
 import cli
 import io
 import system
-import ./catalog { Limits }
 import ./drawer { Drawer, Teeth }
 import ./exact { Exact, Period, Years }
 import ./halves { StageCount }
 import ./idlers
+import ./limits { Limits }
 import ./outcome { Outcome, Stop }
 import ./plan { Orrery, Plan, Planet }
 import ./planets

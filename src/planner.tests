@@ -4,7 +4,7 @@ import ./fraction { Fraction }
 import ./helpers { draw_workshop, orrery_of }
 import ./plan { Plan }
 import ./recheck { Candidate }
-import ./train { Direction }
+import ./train { Direction, Train }
 
 // A small orrery. Each ratio is a count of sixtieths, and so is the tolerance.
 type Puzzle {

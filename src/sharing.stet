@@ -3,15 +3,15 @@
 // Each planet is tried at one length before the next. So if a planet is given a train, it couldn't
 // have met the goal with a shorter one, made from its own wheels and spare ones.
 import ./assemble { total }
-import ./catalog { Catalog, Limits }
+import ./catalog { Catalog }
 import ./choices { Choice, Listing }
 import ./drawer { Teeth }
-import ./effort { Effort, TooLarge }
+import ./effort { TooLarge }
 import ./fraction { Fraction }
 import ./halves { StageCount }
+import ./limits { Budget }
 import ./outcome { Outcome, Stop }
 import ./pairs { Score, Scored }
-import ./plan { Orrery }
 import ./seat { Role, Seat, least_teeth }
 import ./steepness { Demand }
 import ./stock { Stock }
@@ -29,30 +29,19 @@ type Pick { wish: Size, choice: Choice, needs_idler: Bool }
 // The fields from `goal` on are for the goal in hand. `stock` is what the picks have left.
 pub type Sharer {
   pub readonly catalog: Catalog,
-  most_stages: StageCount,
-  pub effort: Effort,
-  most_room: Size,
+  pub budget: Budget,
   goal: Goal = Goal { wishes: [], most_wheels: 0 },
   stock: Stock,
   picks: List<Pick> = [],
   stop: Stop? = none,
 }
 
-pub fn Sharer.new(orrery: Orrery, most_stages: StageCount, limits: Limits) -> Sharer {
-  Sharer {
-    catalog: Catalog(orrery, limits),
-    most_stages,
-    effort: Effort(limits.effort),
-    most_room: limits.most_room,
-    stock: Stock(orrery.drawer),
-  }
+pub fn Sharer.new(take catalog: Catalog, budget: Budget) -> Sharer {
+  stock = copy catalog.whole
+  Sharer { catalog, budget, stock }
 }
 
-// Replaces the limits on its effort, and on the length of a list.
-pub fn Sharer.allow(edit self, effort: Size, most_room: Size) {
-  @effort = Effort(effort)
-  @most_room = most_room
-}
+pub fn Sharer.into_catalog(take self) -> Catalog { @catalog }
 
 // The goal that any qualifying trains meet.
 pub fn Sharer.loosest_goal(self) -> Goal {
@@ -92,7 +81,7 @@ fn Sharer.roles(self) -> List<Role> {
       wish,
       kind: asked.find(asked[wish]) else panic("it's in the list"),
       direction,
-      most_stages: @most_stages,
+      most_stages: @catalog.most_stages,
       steepness: steepness.least(target, below.miss),
     }
   })
@@ -101,7 +90,7 @@ fn Sharer.roles(self) -> List<Role> {
 // Chooses a train for each seat. Longer trains may add up to `spare` wheels between them.
 fn Sharer.share(edit self, take seats: List<Seat>, take spare: Int) -> Bool fails TooLarge {
   loop {
-    @effort.spend(500)
+    @budget.effort.spend(500)
     if not @lengthen_closed(edit seats, edit spare) { return false }
     if @teeth_to_spare(seats, spare) is some(teeth) and teeth < 0 { return false }
 
@@ -142,8 +131,8 @@ fn Sharer.try_length(edit self, take seat: Seat, take others: List<Seat>, spare:
   var bar = copy @goal.wishes[seat.role.wish].below
   if @teeth_to_spare(others, spare) is some(teeth) { bar.teeth = teeth + 1 }
 
-  (limits, start) = (@catalog.limits, @effort.left)
-  var room = min(8, limits.first_room), patience = limits.patience
+  start = @budget.effort.left
+  var room = min(8, @catalog.first_room), patience = @budget.patience
   var tried = Set<List<Teeth>>()
   loop {
     for at in seat.usable {
@@ -152,16 +141,16 @@ fn Sharer.try_length(edit self, take seat: Seat, take others: List<Seat>, spare:
 
       // The others only care which scarce wheels it takes. If that's none, no train would help
       // them.
-      @effort.spend(300)
+      @budget.effort.spend(300)
       scarce = @stock.scarce(choice.item.wheels)
       if tried.has(scarce) { continue }
       if @try_choice(seat, choice, others, spare) { return true }
       if scarce.is_empty() { return false }
       tried.add(scarce)
 
-      if start - @effort.left > patience {
-        @fill_out(edit others, start - @effort.left)
-        patience = 4 * (start - @effort.left)
+      if start - @budget.effort.left > patience {
+        @fill_out(edit others, start - @budget.effort.left)
+        patience = 4 * (start - @budget.effort.left)
       }
     }
 
@@ -172,8 +161,9 @@ fn Sharer.try_length(edit self, take seat: Seat, take others: List<Seat>, spare:
     }
 
     // The list was cut short, so it's tried again with more room.
-    if room == @most_room { fail TooLarge {} }
-    room = min(8 * max(room, seat.usable.size), @most_room)
+    if room == @budget.most_room { fail TooLarge {} }
+    room = 8 * max(room, seat.usable.size)
+    if @budget.most_room is some(most) { room = min(room, most) }
     seat = @relisted(seat, bar, room)
   }
 }
@@ -185,7 +175,7 @@ fn Sharer.try_choice(
   others: [Seat],
   spare: Int,
 ) -> Bool fails TooLarge {
-  @effort.spend(1000)
+  @budget.effort.spend(1000)
   @stock.remove(choice.item.wheels)
   if steepness.might_meet(@stock, others.map(other => other.demand()), spare) {
     var seats = others.map(other => @narrowed(other))
@@ -207,7 +197,9 @@ fn Sharer.try_choice(
 // branches have taken `spent`, a part as much goes on longer lists for the rest to share.
 fn Sharer.fill_out(edit self, edit seats: [Seat], spent: Int) {
   cut_short = seats.count(seat => not seat.has_all)
-  room = min(spent / 20_000 / (cut_short + 1), @most_room / 8)
+  var room = spent / 20_000 / (cut_short + 1)
+  if @budget.most_room is some(most) { room = min(room, most / 8) }
+
   for edit seat in seats {
     products = @catalog.product_count(seat.stage_count) else continue
     if not seat.has_all and 4 * seat.usable.size < room and 50 * products < spent {
@@ -219,12 +211,12 @@ fn Sharer.fill_out(edit self, edit seats: [Seat], spent: Int) {
 // The seat as it would be with the whole drawer.
 fn Sharer.seat(edit self, role: Role, stage_count: StageCount) -> Seat {
   planet = @goal.wishes[role.wish].planet
-  @seat_from(role, stage_count, @catalog.listing(planet, stage_count, edit @effort))
+  @seat_from(role, stage_count, @catalog.listing(planet, stage_count, edit @budget))
 }
 
 fn Sharer.relisted(edit self, seat: Seat, bar: Score, room: Size) -> Seat {
   planet = @goal.wishes[seat.role.wish].planet
-  listing = @catalog.listing_from(@stock, planet, seat.stage_count, bar, room, edit @effort)
+  listing = @catalog.listing_from(@stock, planet, seat.stage_count, bar, room, edit @budget.effort)
   @seat_from(seat.role, seat.stage_count, listing)
 }
 
@@ -235,19 +227,19 @@ fn Sharer.seat_from(
   listing: Frozen<Listing>,
 ) -> Seat {
   wish = @goal.wishes[role.wish]
-  @effort.spend(wish.below.cost())
+  @budget.effort.spend(wish.below.cost())
   Seat(role, stage_count, listing, wish.from, wish.below)
 }
 
 fn Sharer.narrowed(edit self, seat: Seat) -> Seat {
-  @effort.spend(100 + 30 * seat.usable.size)
+  @budget.effort.spend(100 + 30 * seat.usable.size)
   seat.narrowed(@stock)
 }
 
 // The most teeth that could be left of the goal's, once these seats and the idlers have theirs.
 fn Sharer.teeth_to_spare(edit self, seats: [Seat], spare: Int) -> Int? {
   most = try @goal.most_teeth
-  @effort.spend(1000 + 15 * seats.sum(seat => seat.usable.size))
+  @budget.effort.spend(1000 + 15 * seats.sum(seat => seat.usable.size))
   idlers = @picks.count(pick => pick.needs_idler)
   most - @picks.sum(pick => total(pick.choice.wheels)) - least_teeth(seats, spare, idlers, @stock)
 }

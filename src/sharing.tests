@@ -1,5 +1,6 @@
 import ./drawer { Drawer, Teeth }
 import ./helpers { orrery_of }
+import ./limits { Limits }
 import ./train { Direction }
 
 // Exact trains for these ratios: the wheels of each, or what was answered in their place.
@@ -10,7 +11,7 @@ fn shared(
   cut: [Text] = [],
 ) -> Text {
   orrery = orrery_of(wanted, Fraction(1, 1_000_000), Drawer.parse(cut, [own]))
-  var sharer = Sharer(orrery, 3, limits)
+  var sharer = Sharer(Catalog(orrery, 3, limits.products, limits.first_room), limits.budget())
   outcome = sharer.find(sharer.loosest_goal())
   match (outcome.trains, outcome.stop) {
     (some(trains), none) => "{trains.map(found => found.wheels())}"
