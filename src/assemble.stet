@@ -121,7 +121,7 @@ fn Bench.ways_by_teeth(self, product: Int) -> List<List<Teeth>> {
   claim every way in result { way.size == @stage_count and product_of(way) == product }
   claim has_every_factoring(result, product, @stage_count, @sizes)
 
-  var effort = Effort(0)  // A shortlist has no limit on its effort, so this is never read.
+  var effort = Effort.unlimited()
   halves.factorings(product, @stage_count, @sizes, edit effort).sorted_by(way => total(way))
 }
 

@@ -2,7 +2,7 @@
 // them.
 import ./choices { Halves, Listing }
 import ./drift
-import ./effort { Effort, endless }
+import ./effort { Effort }
 import ./fraction { Fraction }
 import ./halves { StageCount }
 import ./limits { Budget }
@@ -66,10 +66,10 @@ pub fn Catalog.listed(self, planet: Size, stage_count: StageCount) -> read Listi
 // They're only paid for once they're known not to be too many, so that a length which is too large
 // never passes for a want of effort.
 fn Catalog.add_halves(edit self, stage_count: StageCount, edit budget: Budget) {
-  var credit = Effort(endless)
+  var credit = Effort.unlimited()
   @halves[stage_count] = Halves.of(@whole, stage_count, @most_products, edit credit)
   if @halves[stage_count] is not none and budget.pays_for_halves {
-    budget.effort.spend(endless - credit.left)
+    budget.effort.spend(credit.spent_since(Effort.unlimited()))
   }
 }
 

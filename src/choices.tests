@@ -8,7 +8,7 @@ fn listing_for(
   bar: Score,
   room: Size,
 ) -> Listing {
-  var effort = Effort(1 << 40)
+  var effort = Effort.unlimited()
   found = Halves.of(stock, stage_count, 9999, edit effort) else panic("there are few halves")
   found.list(stock, target, bar, room, edit effort)
 }
@@ -31,7 +31,7 @@ test "nothing is listed after a train whose wheels can all be cut" {
 
 test "too many halves aren't the same as too little effort" {
   stock = Stock(Drawer.parse(["10-99"], []))
-  var ample = Effort(1 << 40), slight = Effort(200_000)
+  var ample = Effort.unlimited(), slight = Effort(200_000)
   expect Halves.of(stock, 3, 9999, edit ample) is none
   expect Halves.of(stock, 3, 9999, edit slight) fails TooLarge {}
 }

@@ -6,7 +6,7 @@ import ./assemble { total }
 import ./catalog { Catalog }
 import ./choices { Choice, Halves, Listing }
 import ./drawer { Teeth }
-import ./effort { Effort, TooLarge, endless }
+import ./effort { Effort, TooLarge }
 import ./fraction { Fraction }
 import ./halves { StageCount, Tiers }
 import ./outcome { Outcome }
@@ -115,7 +115,7 @@ fn Dealer.search(edit self, stage_count: StageCount) -> Bool {
 
   cut = Tiers.of(@hands[0].stock.drawer(), stage_count, @catalog.most_products) else return false
 
-  var effort = Effort(endless)
+  var effort = Effort.unlimited()
   for hand in reverse 0..@hands.size {
     if not @prospects.any(by_hand => by_hand[hand].is_open_at(stage_count)) { continue }
 

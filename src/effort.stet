@@ -1,14 +1,16 @@
 // How much more work a search may do. It's counted and not timed, so that every run stops at the
 // same point. A unit is about a nanosecond.
 
-// This would last for years.
-pub const endless: Size = 1 << 56
-
 pub type Effort { pub readonly left: Size }
 
 pub data TooLarge {}
 
 pub fn Effort.new(left: Size) -> Effort { Effort { left } }
+
+// For work that has no limit. It's still counted, but this would last for years.
+pub fn Effort.unlimited() -> Effort { Effort(1 << 56) }
+
+pub fn Effort.spent_since(self, earlier: Effort) -> Int { earlier.left - @left }
 
 // Counts work that can't be stopped partway.
 pub fn Effort.count(edit self, units: Size) { @left -= min(units, @left) }

@@ -32,7 +32,7 @@ test "adding wheels gives the products of a drawer that has them" (
 }
 
 fn ways_to_make(product: Int, count: StageCount, sizes: [Teeth]) -> List<List<Teeth>> {
-  var effort = Effort(0)
+  var effort = Effort.unlimited()
   factorings(product, count, sizes.sorted(), edit effort)
 }
 

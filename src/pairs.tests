@@ -2,7 +2,7 @@ import big { Integer }
 import ./effort { TooLarge }
 
 fn pairs_near(products: [Int], target: Fraction, bar: Score, room: Size) -> List<(Int, Int)> {
-  var effort = Effort(1 << 40)
+  var effort = Effort.unlimited()
   podium = nearest(products, 1, target, bar, room, edit effort)
   podium.entries.map(entry => (entry.item.drivers, entry.item.driven))
 }
@@ -38,7 +38,7 @@ test "no pair below the bar is missed, and the bar only falls for want of room" 
   miss: (Term, Term),
   room: Term,
 ) {
-  var effort = Effort(1 << 40)
+  var effort = Effort.unlimited()
   products = Set.of(teeth.map(size => Int(size))).keys().sorted()
   (ratio, bar) = (Fraction(target.0, target.1), Score.just_above(Fraction(miss.0, 9 * miss.1)))
   podium = nearest(products, 1, ratio, bar, room, edit effort)

@@ -2,7 +2,7 @@
 import ./attempt { Attempt }
 import ./catalog { Catalog }
 import ./dealing
-import ./effort { Effort, endless }
+import ./effort { Effort }
 import ./halves { StageCount }
 import ./limits { Budget, Limits }
 import ./outcome { Outcome }
@@ -30,7 +30,7 @@ fn backtrack_or_deal(take catalog: Catalog, limits: Limits) -> Outcome {
   // The half trains are free, as they could take all of the head start.
   full = Budget { ..limits.budget(), pays_for_halves: false }
   head_start = Budget { ..full, effort: Effort(min(limits.effort, limits.head_start)) }
-  unlimited = Budget { ..full, effort: Effort(endless), most_room: none }
+  unlimited = Budget { ..full, effort: Effort.unlimited(), most_room: none }
 
   var first_look = Attempt(catalog, unlimited)
   goal = first_look.survey() else return first_look.outcome

@@ -277,7 +277,7 @@ test "a length that's too large only stops the search if a planet could need it"
   drawer = Drawer.parse(["10,11,20"], ["40"])
   quarter = (Fraction(1, 4), Direction.opposite)
   half = (Fraction(1, 2), Direction.opposite)
-  limits = Limits { effort: each(0, endless), products: 3 }
+  limits = Limits { effort: each(0, Effort.unlimited().left), products: 3 }
 
   outcome = plan(orrery_of([quarter, half], Fraction(1, 1000), drawer), 2, limits)
   expect outcome.stop is none
@@ -299,7 +299,7 @@ test "a tie goes the same way, whether or not the odd wheels are dealt" (seed: u
   drawer = Drawer.parse(["8-24"], List.filled_by(1 + rng.below(4), _ => "{4 + rng.below(4)}"))
   orrery = orrery_of(wanted, Fraction(1, 1_000_000), drawer)
   expect plan(orrery, 3, Limits { head_start: 0 })
-    == plan(orrery, 3, Limits { head_start: endless })
+    == plan(orrery, 3, Limits { head_start: Effort.unlimited().left })
 }
 
 // ## Where a search stops

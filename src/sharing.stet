@@ -131,7 +131,7 @@ fn Sharer.try_length(edit self, take seat: Seat, take others: List<Seat>, spare:
   var bar = copy @goal.wishes[seat.role.wish].below
   if @teeth_to_spare(others, spare) is some(teeth) { bar.teeth = teeth + 1 }
 
-  start = @budget.effort.left
+  start = @budget.effort
   var room = min(8, @catalog.first_room), patience = @budget.patience
   var tried = Set<List<Teeth>>()
   loop {
@@ -148,9 +148,10 @@ fn Sharer.try_length(edit self, take seat: Seat, take others: List<Seat>, spare:
       if scarce.is_empty() { return false }
       tried.add(scarce)
 
-      if start - @budget.effort.left > patience {
-        @fill_out(edit others, start - @budget.effort.left)
-        patience = 4 * (start - @budget.effort.left)
+      spent = @budget.effort.spent_since(start)
+      if spent > patience {
+        @fill_out(edit others, spent)
+        patience = 4 * @budget.effort.spent_since(start)
       }
     }
 
