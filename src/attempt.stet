@@ -78,6 +78,7 @@ fn Attempt.tighten(edit self, take goal: Goal) {
 fn Attempt.make_simple(edit self, edit goal: Goal) {
   var least = 0  // No plan has fewer.
 
+  // Working down may take a third of the effort.
   aside = @sharer.budget.effort.set_aside(@sharer.budget.effort.left / 3)
   {
     while @meets(goal) {

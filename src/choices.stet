@@ -1,5 +1,6 @@
 // Lists the trains of one length that a planet could have, the best first.
 import ./assemble { total }
+import ./costs
 import ./drawer { Teeth, is_rising }
 import ./effort { Effort }
 import ./fraction { Fraction }
@@ -44,10 +45,13 @@ pub fn Halves.of(
   drawer = stock.drawer()
   passes = drawer.cuttable.size
     + drawer.owned.values().sum(held => if held < stage_count { Int(held) } else { 1 })
-  per_product = 2 * passes + 1
+  per_product = costs.each_product(passes)
   affordable = min(limit, effort.left / per_product)
   products = halves.products(drawer, stage_count, affordable)
-  effort.spend(25_000 + 300 * passes + per_product * (products?.size else affordable + 1))
+
+  // If there were too many, it has listed one more than it could afford, at least.
+  listed = products?.size else affordable + 1
+  effort.spend(costs.reading_the_drawer + costs.starting_a_pass * passes + per_product * listed)
   Halves { stage_count, products: try products }
 }
 
@@ -71,13 +75,13 @@ pub fn Halves.list(
     for drivers in driver_ways {
       for driven in driven_ways {
         score = Score { miss: pair.score.miss, teeth: total(drivers) + total(driven) }
-        effort.spend(score.cost() / 4)
+        effort.spend(costs.comparing(score.miss))
         if not score.is_below(podium.bar) { break }
 
         wheels = (copy drivers + driven).sorted()
         if not stock.has(wheels) { continue }
 
-        effort.spend(score.cost())
+        effort.spend(costs.scoring(score.miss))
         podium.offer(score, Choice { drivers: copy drivers, driven: copy driven, wheels })
         if stock.has_plenty(wheels) and score.is_below(podium.bar) { podium.bar = score }
       }
@@ -101,7 +105,7 @@ fn Halves.ways(
   proved require is_rising(sizes)
 
   var ways = halves.factorings(product, @stage_count, sizes, edit effort)
-  effort.spend(200 * (ways.size + 1))
+  effort.spend(costs.sorting_factorings(ways.size))
   ways.retain(way => stock.has(way))
   ways.sort_by_int(way => total(way))
   ways

@@ -9,6 +9,7 @@ import ./drawer { Teeth }
 import ./effort { Effort, TooLarge }
 import ./fraction { Fraction }
 import ./halves { StageCount, Tiers }
+import ./limits { room_growth }
 import ./outcome { Outcome }
 import ./pairs { Score }
 import ./sharing { Wish }
@@ -106,6 +107,9 @@ fn Dealer.hope(self, planet: Size, hand: Hand, least: Int) -> Prospect {
   Prospect { stage_count: demand.stage_count }
 }
 
+// A hand's first list has room for this many trains, so that it may serve the hand's parts too.
+const starting_room = 64
+
 // Settles every prospect of this length, or returns false if it has too many half trains. The
 // larger hands go first, since their lists often serve the smaller ones too.
 fn Dealer.search(edit self, stage_count: StageCount) -> Bool {
@@ -122,7 +126,7 @@ fn Dealer.search(edit self, stage_count: StageCount) -> Bool {
     stock = copy @hands[hand].stock
     found = Halves { stage_count, products: cut.products_with(@hands[hand].wheels) }
     for planet, wish in @wishes {
-      var room = min(64, @catalog.first_room)
+      var room = min(starting_room, @catalog.first_room)
       while @prospects[planet][hand].is_open_at(stage_count) {
         listing = found.list(
           stock,
@@ -135,7 +139,7 @@ fn Dealer.search(edit self, stage_count: StageCount) -> Bool {
         }
 
         @learn(planet, hand, stage_count, listing)
-        room *= 8
+        room *= room_growth
       }
     }
   }

@@ -1,6 +1,7 @@
 // Half trains. A train's ratio is the product of its drivers over the product of its driven wheels,
 // so each of those two sets is a half. Many halves have the same product, so the search keeps only
 // the products, and factors the few that it wants back into wheels.
+import ./costs
 import ./drawer { Drawer, Teeth, is_rising, max_teeth }
 import ./effort { Effort }
 
@@ -232,7 +233,7 @@ pub fn factorings(
   claim has_every_factoring(result, product, count, sizes)
   decreases count
 
-  effort.count(60)
+  effort.count(costs.starting_to_factor)
   var ways = List<List<Teeth>>()
   if count == 1 {
     at = sizes.partition_point(teeth => teeth < product)
@@ -248,7 +249,7 @@ pub fn factorings(
   }
 
   for at, smallest in sizes {
-    effort.count(10)
+    effort.count(costs.trying_a_size)
     if Int(smallest).pow(count) > product {
       proof later_sizes_are_too_large(ways, product, count, sizes, at)
       break
@@ -262,7 +263,7 @@ pub fn factorings(
     spec earlier = ways
     rests = factorings(product / smallest, count - 1, sizes[at..], edit effort)
     for rest in rests {
-      effort.count(100)
+      effort.count(costs.adding_a_wheel)
       proof one_wheel_more(smallest, rest)
       ways.push([smallest] + rest)
     }

@@ -1,5 +1,6 @@
 // Finds the pairs of half trains whose ratios come nearest to a target. A shortlist wants only the
 // nearest, but a plan may have to go far down the list.
+import ./costs
 import ./effort { Effort }
 import ./fraction { Fraction }
 import ./halves { StageCount }
@@ -19,9 +20,6 @@ pub fn Score.just_below(miss: Fraction) -> Score { Score { miss, teeth: 0 } }
 pub fn Score.is_below(self, other: Score) -> Bool {
   (@miss.compare(other.miss), @teeth) < (0, other.teeth)
 }
-
-// The effort of working out a score and sorting it among others, which grows with its digits.
-pub fn Score.cost(self) -> Size { 2500 + 4 * @miss.denominator.magnitude.bit_length() }
 
 pub data Scored<T> { score: Score, item: T }
 
@@ -48,6 +46,11 @@ pub fn Podium.settle(edit self) {
 // The tooth products of a train's two halves.
 pub data Pair { drivers: Int, driven: Int }
 
+// How far apart the products are that each pass looks at. The last pass alone gives the answer. But
+// if the bar is high, millions of pairs in turn may each be closer than the last. The coarse passes
+// bring it down first.
+const pass_steps = [32_768, 4096, 512, 64, 8, 1]
+
 // Returns the best pairs of the rising `products` that score below `bar`. A pair is scored by the
 // fewest teeth that its train could have.
 pub fn nearest(
@@ -60,10 +63,8 @@ pub fn nearest(
 ) -> Podium<Pair> {
   var podium = Podium<Pair> { room, bar }
 
-  // The last pass alone gives the answer. But if the bar is high, millions of pairs in turn may
-  // each be closer than the last. The coarse passes bring it down first.
-  for step in [32_768, 4096, 512, 64, 8, 1] {
-    effort.spend(1000 + 12 * products.size / step)
+  for step in pass_steps {
+    effort.spend(costs.scanning(products.size, step))
     podium.entries.clear()
 
     var window = Window.around(target, podium.bar.miss), first = 0
@@ -79,7 +80,7 @@ pub fn nearest(
           teeth: halves.least_teeth(drivers, stage_count) + halves.least_teeth(driven, stage_count),
         }
 
-        effort.spend(score.cost())
+        effort.spend(costs.scoring(score.miss))
         held = podium.entries.size
         podium.offer(score, Pair { drivers, driven })
         if podium.entries.size < held { window = Window.around(target, podium.bar.miss) }

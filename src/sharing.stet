@@ -5,11 +5,12 @@
 import ./assemble { total }
 import ./catalog { Catalog }
 import ./choices { Choice, Listing }
+import ./costs
 import ./drawer { Teeth }
 import ./effort { TooLarge }
 import ./fraction { Fraction }
 import ./halves { StageCount }
-import ./limits { Budget }
+import ./limits { Budget, room_growth }
 import ./outcome { Outcome, Stop }
 import ./pairs { Score, Scored }
 import ./seat { Role, Seat, least_teeth }
@@ -90,7 +91,7 @@ fn Sharer.roles(self) -> List<Role> {
 // Chooses a train for each seat. Longer trains may add up to `spare` wheels between them.
 fn Sharer.share(edit self, take seats: List<Seat>, take spare: Int) -> Bool fails TooLarge {
   loop {
-    @budget.effort.spend(500)
+    @budget.effort.spend(costs.choosing_a_seat)
     if not @lengthen_closed(edit seats, edit spare) { return false }
     if @teeth_to_spare(seats, spare) is some(teeth) and teeth < 0 { return false }
 
@@ -124,6 +125,12 @@ fn Sharer.lengthen_closed(edit self, edit seats: [Seat], edit spare: Int) -> Boo
   true
 }
 
+// A list that's made again grows from this much room, or from the trains that it had.
+const starting_room = 8
+
+// After lists are filled out, the effort has to grow this many times over before they are again.
+const patience_growth = 4
+
 // Tries every train of the seat's length. Returns whether the drawer could be shared, or none if
 // that's still open for a longer train.
 fn Sharer.try_length(edit self, take seat: Seat, take others: List<Seat>, spare: Int) -> Bool?
@@ -132,7 +139,7 @@ fn Sharer.try_length(edit self, take seat: Seat, take others: List<Seat>, spare:
   if @teeth_to_spare(others, spare) is some(teeth) { bar.teeth = teeth + 1 }
 
   start = @budget.effort
-  var room = min(8, @catalog.first_room), patience = @budget.patience
+  var room = min(starting_room, @catalog.first_room), patience = @budget.patience
   var tried = Set<List<Teeth>>()
   loop {
     for at in seat.usable {
@@ -141,7 +148,7 @@ fn Sharer.try_length(edit self, take seat: Seat, take others: List<Seat>, spare:
 
       // The others only care which scarce wheels it takes. If that's none, no train would help
       // them.
-      @budget.effort.spend(300)
+      @budget.effort.spend(costs.weighing_a_train)
       scarce = @stock.scarce(choice.item.wheels)
       if tried.has(scarce) { continue }
       if @try_choice(seat, choice, others, spare) { return true }
@@ -151,7 +158,7 @@ fn Sharer.try_length(edit self, take seat: Seat, take others: List<Seat>, spare:
       spent = @budget.effort.spent_since(start)
       if spent > patience {
         @fill_out(edit others, spent)
-        patience = 4 * @budget.effort.spent_since(start)
+        patience = patience_growth * @budget.effort.spent_since(start)
       }
     }
 
@@ -163,7 +170,7 @@ fn Sharer.try_length(edit self, take seat: Seat, take others: List<Seat>, spare:
 
     // The list was cut short, so it's tried again with more room.
     if room == @budget.most_room { fail TooLarge {} }
-    room = 8 * max(room, seat.usable.size)
+    room = room_growth * max(room, seat.usable.size)
     if @budget.most_room is some(most) { room = min(room, most) }
     seat = @relisted(seat, bar, room)
   }
@@ -176,7 +183,7 @@ fn Sharer.try_choice(
   others: [Seat],
   spare: Int,
 ) -> Bool fails TooLarge {
-  @budget.effort.spend(1000)
+  @budget.effort.spend(costs.trying_a_train)
   @stock.remove(choice.item.wheels)
   if steepness.might_meet(@stock, others.map(other => other.demand()), spare) {
     var seats = others.map(other => @narrowed(other))
@@ -194,16 +201,26 @@ fn Sharer.try_choice(
   false
 }
 
+// What the branches must have spent to earn a longer list one train of room, and to earn a fresh
+// pass over each of its products.
+const spent_per_train = 20_000
+const spent_per_product = 50
+
+// A list is only worth filling out if that gives it over this many times the room.
+const least_growth = 4
+
 // A list that was cut short has to be made again in every branch that empties it. So once some
-// branches have taken `spent`, a part as much goes on longer lists for the rest to share.
+// branches have taken `spent`, a part as much goes on longer lists for the rest to share. Each is
+// left room to grow once more.
 fn Sharer.fill_out(edit self, edit seats: [Seat], spent: Int) {
   cut_short = seats.count(seat => not seat.has_all)
-  var room = spent / 20_000 / (cut_short + 1)
-  if @budget.most_room is some(most) { room = min(room, most / 8) }
+  var room = spent / spent_per_train / (cut_short + 1)
+  if @budget.most_room is some(most) { room = min(room, most / room_growth) }
 
   for edit seat in seats {
     products = @catalog.product_count(seat.stage_count) else continue
-    if not seat.has_all and 4 * seat.usable.size < room and 50 * products < spent {
+    is_worth_it = least_growth * seat.usable.size < room and spent_per_product * products < spent
+    if not seat.has_all and is_worth_it {
       seat = @relisted(seat, copy @goal.wishes[seat.role.wish].below, room)
     }
   }
@@ -228,19 +245,19 @@ fn Sharer.seat_from(
   listing: Frozen<Listing>,
 ) -> Seat {
   wish = @goal.wishes[role.wish]
-  @budget.effort.spend(wish.below.cost())
+  @budget.effort.spend(costs.scoring(wish.below.miss))
   Seat(role, stage_count, listing, wish.from, wish.below)
 }
 
 fn Sharer.narrowed(edit self, seat: Seat) -> Seat {
-  @budget.effort.spend(100 + 30 * seat.usable.size)
+  @budget.effort.spend(costs.narrowing(seat.usable.size))
   seat.narrowed(@stock)
 }
 
 // The most teeth that could be left of the goal's, once these seats and the idlers have theirs.
 fn Sharer.teeth_to_spare(edit self, seats: [Seat], spare: Int) -> Int? {
   most = try @goal.most_teeth
-  @budget.effort.spend(1000 + 15 * seats.sum(seat => seat.usable.size))
+  @budget.effort.spend(costs.bounding_teeth(seats.sum(seat => seat.usable.size)))
   idlers = @picks.count(pick => pick.needs_idler)
   most - @picks.sum(pick => total(pick.choice.wheels)) - least_teeth(seats, spare, idlers, @stock)
 }
