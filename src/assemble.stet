@@ -1,5 +1,5 @@
 // Joins two halves into a train. Each half fits the drawer alone, but they may want the same wheel.
-import ./drawer { Drawer, Teeth }
+import ./drawer { Drawer, Teeth, teeth_in }
 import ./effort { Effort }
 import ./halves { StageCount, has_every_factoring, is_factoring, product_of }
 import ./train { Direction, Stage, Train }
@@ -42,8 +42,9 @@ pub fn Bench.of(drawer: Drawer, stage_count: StageCount, direction: Direction) -
     drawer.holds_what_it_covers(layout.parts())
   }
 
+  if not drawer.has_at_least(train.wheels_needed(stage_count, direction)) { return none }
+
   has_idler = train.needs_idler(stage_count, direction)
-  if not drawer.has_at_least(2 * stage_count + Int(has_idler)) { return none }
   Bench { drawer, sizes: drawer.sizes(), stage_count, has_idler }
 }
 
@@ -86,7 +87,7 @@ pub fn Bench.assemble(self, driver_product: Int, driven_product: Int) -> Train? 
         every tried in driven_ways[..index] { not @drawer.covers(drivers + tried) }
       }
 
-      if total(drivers) + total(driven) >= fewest_teeth { break }
+      if teeth_in(drivers) + teeth_in(driven) >= fewest_teeth { break }
       joined = @join(drivers, driven) else continue
       if joined.total_teeth() < fewest_teeth {
         fewest_teeth = joined.total_teeth()
@@ -111,22 +112,15 @@ spec fn Bench.none_join(self, driver_ways: [List<Teeth>], driven_ways: [List<Tee
   }
 }
 
-pub fn total(wheels: [Teeth]) -> Int {
-  claim 0 <= result <= drawer.max_teeth * wheels.size
-
-  wheels.sum(teeth => Int(teeth))
-}
-
 fn Bench.ways_by_teeth(self, product: Int) -> List<List<Teeth>> {
   claim every way in result { way.size == @stage_count and product_of(way) == product }
   claim has_every_factoring(result, product, @stage_count, @sizes)
 
   var effort = Effort.unlimited()
-  halves.factorings(product, @stage_count, @sizes, edit effort).sorted_by(way => total(way))
+  halves.factorings(product, @stage_count, @sizes, edit effort).sorted_by(way => teeth_in(way))
 }
 
-// Both halves are in rising order, and pairing them that way keeps the steepest mesh as gentle as
-// it can be. The idler is the smallest wheel that's left.
+// The idler is the smallest wheel that's left.
 fn Bench.join(self, drivers: List<Teeth>, driven: List<Teeth>) -> Train? {
   proved require drivers.size == @stage_count, driven.size == @stage_count
   claim never panics
@@ -138,12 +132,11 @@ fn Bench.join(self, drivers: List<Teeth>, driven: List<Teeth>) -> Train? {
   wheels = drivers + driven
   if not @drawer.can_supply(wheels) { return none }
 
-  stages = List.filled_by(@stage_count, at => Stage { driver: drivers[at], driven: driven[at] })
-  if not @has_idler { return Train { stages } }
+  if not @has_idler { return Train.of_halves(drivers, driven) }
 
   proof @drawer.has_a_spare(wheels, @sizes)
   idler = @sizes.first_where(
     teeth => @drawer.can_supply_count(teeth, wheels.count(used => used == teeth) + 1)
   ) else panic("Bench.of saw enough wheels for an idler")
-  Train { stages, idler }
+  Train.of_halves(drivers, driven, idler)
 }

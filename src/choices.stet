@@ -1,28 +1,21 @@
 // Lists the trains of one length that a planet could have, the best first.
-import ./assemble { total }
 import ./costs
-import ./drawer { Teeth, is_rising }
+import ./drawer { Teeth, is_rising, teeth_in }
 import ./effort { Effort }
 import ./fraction { Fraction }
 import ./halves { StageCount }
 import ./pairs { Pair, Podium, Score, Scored }
 import ./stock { Stock }
-import ./train { Stage, Train }
+import ./train { Train }
 
 // A train that has no idler yet. Each list is in rising order, and `wheels` is both halves.
 pub data Choice { drivers: List<Teeth>, driven: List<Teeth>, wheels: List<Teeth> }
-
-// Pairing the halves in rising order keeps the steepest mesh as gentle as it can be.
-pub fn Choice.train(self, idler: Teeth?) -> Train {
-  stages = List.filled_by(@drivers.size, at => Stage { driver: @drivers[at], driven: @driven[at] })
-  Train { stages, idler }
-}
 
 // Gives it the smallest wheel that's left, if it needs an idler.
 pub fn Choice.finish(self, needs_idler: Bool, edit stock: Stock) -> Train {
   idler = stock.smallest(Int(needs_idler))
   stock.remove(idler)
-  @train(idler.first())
+  Train.of_halves(@drivers, @driven, idler.first())
 }
 
 // Every train that scores below `horizon` is listed, unless an earlier one takes only wheels that
@@ -74,7 +67,7 @@ pub fn Halves.list(
     driven_ways = @ways(pair.item.driven, stock, sizes, edit effort)
     for drivers in driver_ways {
       for driven in driven_ways {
-        score = Score { miss: pair.score.miss, teeth: total(drivers) + total(driven) }
+        score = Score { miss: pair.score.miss, teeth: teeth_in(drivers) + teeth_in(driven) }
         effort.spend(costs.comparing(score.miss))
         if not score.is_below(podium.bar) { break }
 
@@ -107,6 +100,6 @@ fn Halves.ways(
   var ways = halves.factorings(product, @stage_count, sizes, edit effort)
   effort.spend(costs.sorting_factorings(ways.size))
   ways.retain(way => stock.has(way))
-  ways.sort_by_int(way => total(way))
+  ways.sort_by_int(way => teeth_in(way))
   ways
 }

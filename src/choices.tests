@@ -66,10 +66,12 @@ test "every train below the horizon is listed, once and in order" (
 
   for drivers in halves_of_two {
     for driven in halves_of_two {
-      train = Choice { drivers, driven, wheels: [] }.train(none)
+      train = Train.of_halves(drivers, driven)
       score = Score { miss: train.ratio().distance(ratio), teeth: train.total_teeth() }
-      times =
-        listing.choices.count(choice => choice.score == score and choice.item.train(none) == train)
+      times = listing.choices.count(
+        choice => choice.score == score
+          and Train.of_halves(choice.item.drivers, choice.item.driven) == train
+      )
       is_sound = drawer.can_supply(train.wheels()) and score.is_below(within_a_tenth)
       expect Int(is_sound and score.is_below(listing.horizon)) <= times <= Int(is_sound)
     }

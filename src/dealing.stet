@@ -2,10 +2,9 @@
 //
 // The planets only compete for the few odd wheels. So it finds each planet's best train from each
 // hand of those, one length at a time, and then the best way to deal them out.
-import ./assemble { total }
 import ./catalog { Catalog }
 import ./choices { Choice, Halves, Listing }
-import ./drawer { Teeth }
+import ./drawer { Teeth, teeth_in }
 import ./effort { Effort, TooLarge }
 import ./fraction { Fraction }
 import ./halves { StageCount, Tiers }
@@ -15,7 +14,7 @@ import ./pairs { Score }
 import ./sharing { Wish }
 import ./steepness { Demand }
 import ./stock { Stock }
-import ./train { Train }
+import ./train { Direction, Train }
 
 // `outcome` has the best plan at the lengths that could be searched, and has stopped early if
 // another length might have given a better. `is_tied` says that another plan is just as good.
@@ -203,14 +202,16 @@ fn Dealer.extended(self, deal: Deal, hand: Int, spare: Int) -> Deal {
   idler = @hands[spare].stock.smallest(Int(@needs_idler(planet, prospect.stage_count)))
   Deal {
     hands: deal.hands + [hand],
-    wheel_count: deal.wheel_count + 2 * prospect.stage_count + idler.size,
-    teeth: deal.teeth + prospect.score.teeth + total(idler),
+    wheel_count: deal.wheel_count + train.wheels_needed(prospect.stage_count, @direction(planet)),
+    teeth: deal.teeth + prospect.score.teeth + teeth_in(idler),
     is_tied: deal.is_tied,
   }
 }
 
+fn Dealer.direction(self, planet: Size) -> Direction { @catalog.orrery.planets[planet].direction }
+
 fn Dealer.needs_idler(self, planet: Size, stage_count: Size) -> Bool {
-  train.needs_idler(stage_count, @catalog.orrery.planets[planet].direction)
+  train.needs_idler(stage_count, @direction(planet))
 }
 
 // The fewest wheels decide, then each planet's accuracy, and then the fewest teeth.

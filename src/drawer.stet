@@ -6,6 +6,12 @@ part proofs/drawer
 pub const max_teeth = 1000
 pub type Teeth = Int where 1 <= it <= max_teeth
 
+pub fn teeth_in(wheels: [Teeth]) -> Int {
+  claim 0 <= result <= max_teeth * wheels.size
+
+  wheels.sum(teeth => Int(teeth))
+}
+
 pub data Drawer {
   cuttable: Set<Teeth> = Set(),     // There's no limit to how many of these can be made.
   owned: Map<Teeth, Size> = Map(),  // How many there are of each.

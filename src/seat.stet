@@ -1,6 +1,6 @@
 // A planet that's waiting for its train, while the drawer is shared out.
-import ./assemble { total }
 import ./choices { Listing }
+import ./drawer { teeth_in }
 import ./halves { StageCount }
 import ./pairs { Score }
 import ./steepness { Demand }
@@ -21,9 +21,7 @@ pub fn Role.needs_idler(self, stage_count: Size) -> Bool {
   train.needs_idler(stage_count, @direction)
 }
 
-fn Role.wheel_count(self, stage_count: Size) -> Int {
-  2 * stage_count + Int(@needs_idler(stage_count))
-}
+fn Role.wheel_count(self, stage_count: Size) -> Int { train.wheels_needed(stage_count, @direction) }
 
 // `stage_count` is the length that's being tried. `usable` has the places in the listing of the
 // trains that are still open to the planet, the best first, and `has_all` says there are no others.
@@ -110,7 +108,7 @@ pub fn least_teeth(seats: [Seat], spare: Int, idlers: Int, stock: Stock) -> Int 
     }
   }
 
-  max(first_choices + total(smallest[..other_wheels]), total(smallest) + beyond)
+  max(first_choices + teeth_in(smallest[..other_wheels]), teeth_in(smallest) + beyond)
 }
 
 // The fewest teeth that one of the seat's trains has, counting only each wheel's teeth past `size`.

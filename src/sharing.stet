@@ -2,11 +2,10 @@
 //
 // Each planet is tried at one length before the next. So if a planet is given a train, it couldn't
 // have met the goal with a shorter one, made from its own wheels and spare ones.
-import ./assemble { total }
 import ./catalog { Catalog }
 import ./choices { Choice, Listing }
 import ./costs
-import ./drawer { Teeth }
+import ./drawer { Teeth, teeth_in }
 import ./effort { TooLarge }
 import ./fraction { Fraction }
 import ./halves { StageCount }
@@ -259,7 +258,9 @@ fn Sharer.teeth_to_spare(edit self, seats: [Seat], spare: Int) -> Int? {
   most = try @goal.most_teeth
   @budget.effort.spend(costs.bounding_teeth(seats.sum(seat => seat.usable.size)))
   idlers = @picks.count(pick => pick.needs_idler)
-  most - @picks.sum(pick => total(pick.choice.wheels)) - least_teeth(seats, spare, idlers, @stock)
+  most
+    - @picks.sum(pick => teeth_in(pick.choice.wheels))
+    - least_teeth(seats, spare, idlers, @stock)
 }
 
 // Idlers are handed out last, in the planets' order, each the smallest wheel that's left.

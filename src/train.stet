@@ -15,6 +15,15 @@ pub data Stage { driver: Teeth, driven: Teeth }
 // ratio.
 pub data Train { stages: List<Stage>, idler: Teeth? = none }
 
+// Both halves are in rising order, and pairing them that way keeps the steepest mesh as gentle as
+// it can be.
+pub fn Train.of_halves(drivers: [Teeth], driven: [Teeth], idler: Teeth? = none) -> Train {
+  require drivers.size == driven.size
+
+  stages = List.filled_by(drivers.size, at => Stage { driver: drivers[at], driven: driven[at] })
+  Train { stages, idler }
+}
+
 pub spec fn Train.drivers(self) -> List<Teeth> { @stages.map(stage => stage.driver) }
 pub spec fn Train.driven(self) -> List<Teeth> { @stages.map(stage => stage.driven) }
 
@@ -77,6 +86,11 @@ pub fn needs_idler(stage_count: Size, wanted: Direction) -> Bool {
   claim direction_after(stage_count + Int(result)) == wanted
 
   (stage_count % 2 == 0) != (wanted == :same)
+}
+
+// How many wheels any train of this length takes, counting its idler.
+pub fn wheels_needed(stage_count: Size, wanted: Direction) -> Int {
+  2 * stage_count + Int(needs_idler(stage_count, wanted))
 }
 
 // The planet's turns for each turn of the shaft, not reduced.

@@ -18,3 +18,8 @@ test "a ratio past 64 bits doesn't wrap" {
   train = Train { stages: List.filled(8, Stage { driver: 256, driven: 1 }) }
   expect "{train.ratio()}" == "18446744073709551616/1"
 }
+
+test "a length's count of wheels has the idler, if its direction takes one" {
+  expect [1, 2, 3].map(stage_count => wheels_needed(stage_count, :same)) == [3, 4, 7]
+  expect [1, 2, 3].map(stage_count => wheels_needed(stage_count, :opposite)) == [2, 5, 6]
+}
