@@ -55,7 +55,7 @@ fn every_hand(catalog: Catalog) -> List<Hand> {
   hands
 }
 
-fn parts_of(hand: Int) -> List<Int> {
+fn hands_within(hand: Int) -> List<Int> {
   List.filled_by(hand + 1, part => part).filter(part => (part & hand) == part)
 }
 
@@ -179,9 +179,9 @@ fn Dealer.best_deal(self, longest: Int) -> Deal? {
   for planet in 0..@wishes.size {
     deals = List.filled_by(@hands.size, pool => {
       var best: Deal? = none
-      for given in parts_of(pool) {
+      for given in hands_within(pool) {
         earlier = deals[pool - given] else continue
-        for hand in parts_of(given) {
+        for hand in hands_within(given) {
           if @prospects[planet][hand].stage_count > longest { continue }
           deal = @extended(earlier, hand, spare: given - hand)
           best = if take best is some(rival) { @better(rival, deal) } else { deal }

@@ -91,7 +91,7 @@ pub fn Seat.demand(self) -> Demand {
 
 // No way to fill the seats and to take `idlers` more wheels has fewer teeth, if it uses all of
 // `spare`. Each seat's trains have to be equally accurate, so that its first has the fewest teeth.
-pub fn least_teeth(seats: [Seat], spare: Int, idlers: Int, stock: Stock) -> Int {
+pub fn teeth_bound(seats: [Seat], spare: Int, idlers: Int, stock: Stock) -> Int {
   smallest = stock.smallest(seats.sum(seat => seat.wheel_count()) + spare + idlers)
 
   // At best, each planet gets its first choice, and the other wheels are the smallest. Or at best

@@ -12,7 +12,7 @@ import ./halves { StageCount }
 import ./limits { Budget, room_growth }
 import ./outcome { Outcome, Stop }
 import ./pairs { Score, Scored }
-import ./seat { Role, Seat, least_teeth }
+import ./seat { Role, Seat, teeth_bound }
 import ./steepness { Demand }
 import ./stock { Stock }
 import ./train { Train }
@@ -260,7 +260,7 @@ fn Sharer.teeth_to_spare(edit self, seats: [Seat], spare: Int) -> Int? {
   idlers = @picks.count(pick => pick.needs_idler)
   most
     - @picks.sum(pick => teeth_in(pick.choice.wheels))
-    - least_teeth(seats, spare, idlers, @stock)
+    - teeth_bound(seats, spare, idlers, @stock)
 }
 
 // Idlers are handed out last, in the planets' order, each the smallest wheel that's left.
