@@ -1,10 +1,10 @@
 // Makes the planets' lists of trains. Those from the whole drawer are kept, as every goal wants
 // them.
-import ./choices { Halves, Listing }
+import ./choices { Listing }
 import ./drift
 import ./effort { Effort }
 import ./fraction { Fraction }
-import ./halves { StageCount }
+import ./halves { Halves, StageCount }
 import ./limits { Budget }
 import ./outcome { Stop }
 import ./pairs { Score }
@@ -52,7 +52,7 @@ pub fn Catalog.listing(
   var listing = Listing { choices: [], horizon: Score.just_below(Fraction(0, 1)) }
   if @halves[stage_count] is some(found) {
     bar = @qualifying_bar(planet)
-    listing = found.list(@whole, @target(planet), bar, @first_room, edit budget.effort)
+    listing = Listing.of(found, @whole, @target(planet), bar, @first_room, edit budget.effort)
   }
 
   @listings.get_or_insert((planet, stage_count), Frozen.of(listing))
@@ -67,7 +67,7 @@ pub fn Catalog.listed(self, planet: Size, stage_count: StageCount) -> read Listi
 // never passes for a want of effort.
 fn Catalog.add_halves(edit self, stage_count: StageCount, edit budget: Budget) {
   var credit = Effort.unlimited()
-  @halves[stage_count] = Halves.of(@whole, stage_count, @most_products, edit credit)
+  @halves[stage_count] = Halves.of(@whole.drawer(), stage_count, @most_products, edit credit)
   if @halves[stage_count] is not none and budget.pays_for_halves {
     budget.effort.spend(credit.spent_since(Effort.unlimited()))
   }
@@ -94,7 +94,7 @@ pub fn Catalog.listing_from(
   room: Size,
   edit effort: Effort,
 ) -> Frozen<Listing> {
-  found = Halves.of(stock, stage_count, @most_products, edit effort)
+  found = Halves.of(stock.drawer(), stage_count, @most_products, edit effort)
     else panic("part of the drawer has no more halves than all of it")
-  Frozen.of(found.list(stock, @target(planet), bar, room, edit effort))
+  Frozen.of(Listing.of(found, stock, @target(planet), bar, room, edit effort))
 }

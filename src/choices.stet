@@ -3,7 +3,7 @@ import ./costs
 import ./drawer { Teeth, is_rising, teeth_in }
 import ./effort { Effort }
 import ./fraction { Fraction }
-import ./halves { StageCount }
+import ./halves { Halves, StageCount }
 import ./pairs { Pair, Podium, Score, Scored }
 import ./stock { Stock }
 import ./train { Train }
@@ -24,47 +24,23 @@ pub data Listing { choices: List<Scored<Choice>>, horizon: Score }
 
 pub fn Listing.has_all_below(self, bar: Score) -> Bool { not @horizon.is_below(bar) }
 
-// The half trains of one length that a stock can supply.
-pub data Halves { stage_count: StageCount, products: List<Int> }
-
-// Returns none if there are too many products, as `halves.products` counts them.
-pub fn Halves.of(
-  stock: Stock,
-  stage_count: StageCount,
-  limit: Size,
-  edit effort: Effort,
-) -> Halves? {
-  // A size takes one pass over the products, or one for each wheel if it could run out.
-  drawer = stock.drawer()
-  passes = drawer.cuttable.size
-    + drawer.owned.values().sum(held => if held < stage_count { Int(held) } else { 1 })
-  per_product = costs.each_product(passes)
-  affordable = min(limit, effort.left / per_product)
-  products = halves.products(drawer, stage_count, affordable)
-
-  // If there were too many, it has listed one more than it could afford, at least.
-  listed = products?.size else affordable + 1
-  effort.spend(costs.reading_the_drawer + costs.starting_a_pass * passes + per_product * listed)
-  Halves { stage_count, products: try products }
-}
-
-// Lists up to `room` of the trains that score below `bar`.
-pub fn Halves.list(
-  self,
+// Lists up to `room` of the trains from these halves that score below `bar`.
+pub fn Listing.of(
+  found: Halves,
   stock: Stock,
   target: Fraction,
   bar: Score,
   room: Size,
   edit effort: Effort,
 ) -> Listing {
-  nearest = pairs.nearest(@products, @stage_count, target, bar, room, edit effort)
+  nearest = pairs.nearest(found.products, found.stage_count, target, bar, room, edit effort)
   sizes = stock.sizes_left()
   var podium = Podium<Choice> { room, bar: nearest.bar }
   for pair in nearest.entries {
     if not pair.score.is_below(podium.bar) { break }
 
-    driver_ways = @ways(pair.item.drivers, stock, sizes, edit effort)
-    driven_ways = @ways(pair.item.driven, stock, sizes, edit effort)
+    driver_ways = ways_to_make(pair.item.drivers, found.stage_count, stock, sizes, edit effort)
+    driven_ways = ways_to_make(pair.item.driven, found.stage_count, stock, sizes, edit effort)
     for drivers in driver_ways {
       for driven in driven_ways {
         score = Score { miss: pair.score.miss, teeth: teeth_in(drivers) + teeth_in(driven) }
@@ -88,16 +64,16 @@ pub fn Halves.list(
 }
 
 // Each half with this product that the stock can supply, the fewest teeth first.
-fn Halves.ways(
-  self,
+fn ways_to_make(
   product: Int,
+  stage_count: StageCount,
   stock: Stock,
   sizes: [Teeth],
   edit effort: Effort,
 ) -> List<List<Teeth>> {
   proved require is_rising(sizes)
 
-  var ways = halves.factorings(product, @stage_count, sizes, edit effort)
+  var ways = halves.factorings(product, stage_count, sizes, edit effort)
   effort.spend(costs.sorting_factorings(ways.size))
   ways.retain(way => stock.has(way))
   ways.sort_by_int(way => teeth_in(way))

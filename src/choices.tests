@@ -1,5 +1,4 @@
 import ./drawer { Drawer }
-import ./effort { TooLarge }
 
 fn listing_for(
   stock: Stock,
@@ -9,8 +8,9 @@ fn listing_for(
   room: Size,
 ) -> Listing {
   var effort = Effort.unlimited()
-  found = Halves.of(stock, stage_count, 9999, edit effort) else panic("there are few halves")
-  found.list(stock, target, bar, room, edit effort)
+  found =
+    Halves.of(stock.drawer(), stage_count, 9999, edit effort) else panic("there are few halves")
+  Listing.of(found, stock, target, bar, room, edit effort)
 }
 
 const within_a_tenth = Score.just_above(Fraction(1, 10))
@@ -27,23 +27,6 @@ test "the closest come first, and then those with the fewest teeth" {
 
 test "nothing is listed after a train whose wheels can all be cut" {
   expect halving(["20,40"], "10,21", 9) == ([[10, 20], [20, 40]], true)
-}
-
-test "too many halves aren't the same as too little effort" {
-  stock = Stock(Drawer.parse(["10-99"], []))
-  var ample = Effort.unlimited(), slight = Effort(200_000)
-  expect Halves.of(stock, 3, 9999, edit ample) is none
-  expect Halves.of(stock, 3, 9999, edit slight) fails TooLarge {}
-}
-
-test "halves that it can't afford to list aren't taken to be too many" {
-  var effort = Effort(each(100_000, 3_000_000, 10_000_000))
-  expect Halves.of(
-    Stock(Drawer.parse(["971-1000"], [])),
-    6,
-    9_999_999,
-    edit effort,
-  ) fails TooLarge {}
 }
 
 type Small = Int where 1 <= it <= 12

@@ -3,11 +3,11 @@
 // The planets only compete for the few odd wheels. So it finds each planet's best train from each
 // hand of those, one length at a time, and then the best way to deal them out.
 import ./catalog { Catalog }
-import ./choices { Choice, Halves, Listing }
+import ./choices { Choice, Listing }
 import ./drawer { Teeth, teeth_in }
 import ./effort { Effort, TooLarge }
 import ./fraction { Fraction }
-import ./halves { StageCount, Tiers }
+import ./halves { Halves, StageCount, Tiers }
 import ./limits { room_growth }
 import ./outcome { Outcome }
 import ./pairs { Score }
@@ -127,7 +127,8 @@ fn Dealer.search(edit self, stage_count: StageCount) -> Bool {
     for planet, wish in @wishes {
       var room = min(starting_room, @catalog.first_room)
       while @prospects[planet][hand].is_open_at(stage_count) {
-        listing = found.list(
+        listing = Listing.of(
+          found,
           stock,
           @catalog.target(planet),
           wish.below,

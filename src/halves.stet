@@ -47,6 +47,30 @@ pub fn products(drawer: Drawer, count: StageCount, limit: Size) -> List<Int>? {
   tiers.by_count.pop()
 }
 
+// The half trains of one length that a drawer can supply, by their products.
+pub data Halves { stage_count: StageCount, products: List<Int> }
+
+// Lists them for a plan, which pays for that in effort. Returns none if there are too many
+// products, as `products` counts them.
+pub fn Halves.of(
+  drawer: Drawer,
+  stage_count: StageCount,
+  limit: Size,
+  edit effort: Effort,
+) -> Halves? {
+  // A size takes one pass over the products, or one for each wheel if it could run out.
+  passes = drawer.cuttable.size
+    + drawer.owned.values().sum(held => if held < stage_count { Int(held) } else { 1 })
+  per_product = costs.each_product(passes)
+  affordable = min(limit, effort.left / per_product)
+  found = products(drawer, stage_count, affordable)
+
+  // If there were too many, it has listed one more than it could afford, at least.
+  listed = found?.size else affordable + 1
+  effort.spend(costs.reading_the_drawer + costs.starting_a_pass * passes + per_product * listed)
+  Halves { stage_count, products: try found }
+}
+
 // by_count[n] has the products of n of a drawer's wheels. With those, it's quick to add a few more.
 pub type Tiers { by_count: List<List<Int>> }
   claim 2 <= @by_count.size <= max_stages + 1 and is_orderly(@by_count)

@@ -1,3 +1,5 @@
+import ./effort { TooLarge }
+
 test "a product uses each wheel only as often as the drawer has it" {
   expect products(Drawer.parse([], ["2,3,5"]), 2, 99) == [6, 10, 15]
   expect products(Drawer.parse(["2"], ["3x2,5"]), 3, 99) == [8, 12, 18, 20, 30, 45]
@@ -16,6 +18,18 @@ test "up to four odd wheels don't count toward the limit" {
   expect products(Drawer.parse(["4,5"], ["2,3x2,4x5,7"]), 2, 2) is none
   expect products(Drawer.parse(["4,5"], [each("2,3x3,7", "7x5")]), 2, 3) is none
   expect products(Drawer.parse([], ["4-5x999,7"]), 2, 3) is none
+}
+
+test "too many halves aren't the same as too little effort" {
+  drawer = Drawer.parse(["10-99"], [])
+  var ample = Effort.unlimited(), slight = Effort(200_000)
+  expect Halves.of(drawer, 3, 9999, edit ample) is none
+  expect Halves.of(drawer, 3, 9999, edit slight) fails TooLarge {}
+}
+
+test "halves that it can't afford to list aren't taken to be too many" {
+  var effort = Effort(each(100_000, 3_000_000, 10_000_000))
+  expect Halves.of(Drawer.parse(["971-1000"], []), 6, 9_999_999, edit effort) fails TooLarge {}
 }
 
 type Small = Int where 1 <= it <= 12
