@@ -7,7 +7,6 @@ import ./exact { Exact, Period, Years }
 import ./halves { StageCount }
 import ./idlers
 import ./limits { Limits }
-import ./outcome { Outcome, Stop }
 import ./plan { Orrery, Plan, Planet }
 import ./planets
 import ./planner
@@ -49,6 +48,8 @@ const stopped_early: u8 = 4
 fn complain(exit_code: u8, message: Str) -> u8 {
   io.report(exit_code, "orrery: {system.unquoted_line(message)}")
 }
+
+fn warn(message: Str) { _ = complain(0, message) }
 
 // Whether the request is just what the options ask for.
 spec fn Options.asks_for(self, request: Request) -> Bool {
@@ -171,38 +172,20 @@ fn propose(
   }
 
   outcome = planner.plan(orrery, most_stages, limits)
-  found = outcome.trains else return explain_no_plan(outcome)
+  found = outcome.trains else {
+    exit_code = if outcome.stopped_early() { stopped_early } else { no_train }
+    return complain(exit_code, report.why_no_plan(outcome))
+  }
+
   trains = idlers.resize_together(found, idler, orrery.drawer)
   checked = Plan.of(orrery, with_reduced_ratios(trains))
     else return complain(failed_recheck, "the plan failed its recheck, which is a bug")
 
   Console.print(report.plan_report(checked).trim_end())
-  warn_of_other_idlers(trains, idler)
-  if outcome.stopped_early() {
-    Console.print("The search stopped early, so a better plan may exist.")
-  }
+  if report.idler_warning(trains, idler) is some(warning) { warn(warning) }
+  if outcome.stopped_early() { Console.print(report.plan_stopped_early) }
 
   0
-}
-
-fn explain_no_plan(outcome: Outcome) -> u8 {
-  hopeless = "no train qualifies, even with the drawer to itself, for {outcome.hopeless.join(", ")}"
-  match (outcome.stop, outcome.hopeless.is_empty()) {
-    (none, true) => complain(no_train, "no plan: there are too few wheels to share")
-    (none, false) => complain(no_train, "no plan: {hopeless}")
-    (some(stop), true) =>
-      complain(stopped_early, "the search stopped early, before it found a plan: {advice(stop)}")
-    (some(stop), false) =>
-      complain(stopped_early, "the search stopped early, but {hopeless}: {advice(stop)}")
-  }
-}
-
-fn advice(stop: Stop) -> Text {
-  match stop {
-    :too_many_halves => "list fewer sizes"
-    :too_large => "try a shorter --keep, fewer planets or more wheels to cut"
-    :both => "{advice(:too_many_halves)}, or {advice(:too_large)}"
-  }
 }
 
 // Searches, prints the shortlist and returns the exit code.
@@ -236,12 +219,7 @@ fn recommend(request: Request, most_stages: StageCount, idler: Teeth?) -> u8 {
   claim if result == failed_recheck { has_changed_a_ratio() }
 
   outcome = search.search(request, most_stages)
-  if outcome.trains.is_empty() {
-    return complain(
-      no_train,
-      "too few wheels: a train takes two, and an idler too unless you ask for --opposite",
-    )
-  }
+  if outcome.trains.is_empty() { return complain(no_train, report.why_no_train) }
 
   trains = idlers.resize_each(outcome.trains, idler, request.drawer)
   prove every at, resized in trains { request.is_best(resized) } by {
@@ -250,13 +228,9 @@ fn recommend(request: Request, most_stages: StageCount, idler: Teeth?) -> u8 {
 
   list = Shortlist(request, with_reduced_ratios(trains))
   Console.print(report.report(list).trim_end())
-  warn_of_other_idlers(trains, idler)
+  if report.idler_warning(trains, idler) is some(warning) { warn(warning) }
 
-  if outcome.gave_up_at is some(stages) {
-    Console.print(
-      "Trains of {stages} or more stages weren't searched, as there are too many. List fewer sizes to reach them."
-    )
-  }
+  if outcome.gave_up_at is some(stages) { Console.print(report.shortlist_stopped_early(stages)) }
 
   if list.rejected > 0 {
     left_out = list.rejected.with_noun("train", "trains")
@@ -264,15 +238,6 @@ fn recommend(request: Request, most_stages: StageCount, idler: Teeth?) -> u8 {
   }
 
   0
-}
-
-fn warn_of_other_idlers(trains: [Train], chosen: Teeth?) {
-  teeth = chosen else return
-  others = trains.count(shown => shown.idler is some(idler) and idler != teeth)
-  if others == 0 { return }
-
-  kept = others.with_noun("train keeps its usual idler", "trains keep their usual idlers")
-  _ = complain(0, "--idler {teeth}: {kept}, as you can't cut that size and have too few to spare")
 }
 
 spec fn has_changed_a_ratio() -> Bool {

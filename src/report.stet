@@ -1,8 +1,10 @@
-// Writes a shortlist or a plan for the builder to read.
+// Writes a shortlist or a plan for the builder to read, and words what a search fell short of.
 import unicode
 import ./drawer { Teeth }
 import ./drift { Span }
+import ./halves { StageCount }
 import ./numeral { Numeral }
+import ./outcome { Outcome, Stop }
 import ./plan { Plan }
 import ./rational { whole }
 import ./recheck { Request, Survivor }
@@ -131,3 +133,43 @@ fn meshes(layout: Train) -> Text {
 }
 
 fn arbor(index: Int) -> Text { "on arbor {Char(u8('A' + index))}" }
+
+// ## What a search fell short of
+
+pub const why_no_train =
+  "too few wheels: a train takes two, and an idler too unless you ask for --opposite"
+
+pub fn shortlist_stopped_early(stage_count: StageCount) -> Text {
+  "Trains of {stage_count} or more stages weren't searched, as there are too many. List fewer sizes to reach them."
+}
+
+pub const plan_stopped_early = "The search stopped early, so a better plan may exist."
+
+// For an outcome that has no trains.
+pub fn why_no_plan(outcome: Outcome) -> Text {
+  hopeless = "no train qualifies, even with the drawer to itself, for {outcome.hopeless.join(", ")}"
+  match (outcome.stop, outcome.hopeless.is_empty()) {
+    (none, true) => "no plan: there are too few wheels to share"
+    (none, false) => "no plan: {hopeless}"
+    (some(stop), true) => "the search stopped early, before it found a plan: {advice(stop)}"
+    (some(stop), false) => "the search stopped early, but {hopeless}: {advice(stop)}"
+  }
+}
+
+fn advice(stop: Stop) -> Text {
+  match stop {
+    :too_many_halves => "list fewer sizes"
+    :too_large => "try a shorter --keep, fewer planets or more wheels to cut"
+    :both => "{advice(:too_many_halves)}, or {advice(:too_large)}"
+  }
+}
+
+// Returns none unless a size was chosen, and one of these trains has an idler of another.
+pub fn idler_warning(trains: [Train], chosen: Teeth?) -> Text? {
+  teeth = try chosen
+  others = trains.count(shown => shown.idler is some(idler) and idler != teeth)
+  if others == 0 { return none }
+
+  kept = others.with_noun("train keeps its usual idler", "trains keep their usual idlers")
+  "--idler {teeth}: {kept}, as you can't cut that size and have too few to spare"
+}
