@@ -2,7 +2,9 @@
 import big { Integer, Nat }
 import ./fraction { Fraction }
 import ./rational { Rational }
+import ./recheck { Candidate }
 import ./target { Target }
+import ./train { Train }
 
 // A number of days, as the builder wrote it. Python would also read 1e999999999, and never finish.
 pub type Period = Text
@@ -88,4 +90,18 @@ fn is_quotient(days: Fraction, top: Integer, bottom: Integer) -> Bool {
 
 fn number(digits: Str) -> Integer {
   (Nat.parse_decimal(digits) else panic("each part of a Period is all digits")).to_integer()
+}
+
+pub spec fn has_changed_a_ratio() -> Bool {
+  any Exact.lowest_terms(ratio) returned reduced { not reduced.value().equals(ratio.value()) }
+}
+
+// Python's ratios are taken as they come, and left for the recheck.
+pub fn with_reduced_ratios(trains: [Train]) -> List<Candidate> {
+  claim result.size == trains.size
+  claim every at, found in trains { result[at].train == found }
+  claim has_changed_a_ratio()
+    or every candidate in result { candidate.ratio.value().equals(candidate.train.true_ratio()) }
+
+  trains.map(found => Candidate { train: found, ratio: Exact.lowest_terms(found.ratio()) })
 }

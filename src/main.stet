@@ -1,20 +1,16 @@
-// The command: reads the options, searches, rechecks and prints the shortlist or the plan.
+// The command: reads the options, and hands them to the job that they ask for.
 import cli
-import io
-import system
 import ./drawer { Drawer, Teeth }
-import ./exact { Exact, Period, Years }
+import ./exact { Period, Years }
+import ./exit { bad_usage, complain, failed_recheck }
 import ./halves { StageCount }
-import ./idlers
-import ./limits { Limits }
-import ./plan { Orrery, Plan, Planet }
+import ./plan { Orrery, Planet }
+import ./plan_job { propose }
 import ./planets
-import ./planner
-import ./recheck { Candidate, Request }
+import ./recheck { Request }
 import ./report
-import ./search
-import ./shortlist { Shortlist }
-import ./train { Train }
+import ./shortlist_job { recommend }
+import ./train
 
 // Finds gear trains that keep an orrery's planet in step with the sky.
 data Options {
@@ -39,17 +35,6 @@ Options is cli.Cli {
   idler as "--idler TEETH",
   keep as "--keep YEARS"
 }
-
-const no_train: u8 = 1
-const bad_usage: u8 = 2
-const failed_recheck: u8 = 3
-const stopped_early: u8 = 4
-
-fn complain(exit_code: u8, message: Str) -> u8 {
-  io.report(exit_code, "orrery: {system.unquoted_line(message)}")
-}
-
-fn warn(message: Str) { _ = complain(0, message) }
 
 // Whether the request is just what the options ask for.
 spec fn Options.asks_for(self, request: Request) -> Bool {
@@ -135,120 +120,4 @@ fn read_orrery(options: Options, years: Years, wheels: Drawer) -> Orrery {
   })
 
   Orrery { planets: wanted, years: exact.read_years(years), drawer: wheels }
-}
-
-// Searches, prints the plan and returns the exit code.
-fn propose(
-  orrery: Orrery,
-  most_stages: StageCount,
-  limits: Limits = Limits {},
-  idler: Teeth? = none,
-) -> u8 {
-  // No plan is shown unless it can be built at once, and every planet in it keeps its place.
-  claim before report.plan_report(shown) {
-    identical(shown.orrery, orrery) and orrery.is_built_by(shown.entries.map(entry => entry.train))
-  }
-
-  // It's the plan that was found, with idlers of the chosen size as far as the drawer allows.
-  claim before report.plan_report(shown) {
-    printed = shown.entries.map(entry => entry.train)
-    idlers.follow_choice(printed, idler, orrery.drawer)
-      and any planner.plan(_, _, _) returned outcome {
-        outcome.trains is some(usual) and idlers.are_resized(usual, printed, idler)
-      }
-  }
-
-  claim if result == 0 {
-    any report.plan_report(_) returned text { Console.print(text.trim_end()) called }
-  } else {
-    Console.print never called
-  }
-
-  // A search that stopped early never passes for one that showed there's no plan.
-  claim if result == no_train {
-    any planner.plan(_, _, _) returned outcome {
-      outcome.trains is none and not outcome.stopped_early()
-    }
-  }
-
-  outcome = planner.plan(orrery, most_stages, limits)
-  found = outcome.trains else {
-    exit_code = if outcome.stopped_early() { stopped_early } else { no_train }
-    return complain(exit_code, report.why_no_plan(outcome))
-  }
-
-  trains = idlers.resize_together(found, idler, orrery.drawer)
-  checked = Plan.of(orrery, with_reduced_ratios(trains))
-    else return complain(failed_recheck, "the plan failed its recheck, which is a bug")
-
-  Console.print(report.plan_report(checked).trim_end())
-  if report.idler_warning(trains, idler) is some(warning) { warn(warning) }
-  if outcome.stopped_early() { Console.print(report.plan_stopped_early) }
-
-  0
-}
-
-// Searches, prints the shortlist and returns the exit code.
-fn recommend(request: Request, most_stages: StageCount, idler: Teeth?) -> u8 {
-  // No train is shown if the drawer allows another that's both simpler and more accurate.
-  claim before report.report(list) {
-    identical(list.request, request)
-      and every entry in list.entries { request.is_best(entry.train) }
-  }
-
-  // An idler only has another size than the chosen one if there's no such wheel to spare.
-  claim before report.report(list) {
-    every entry in list.entries { idlers.follow_choice([entry.train], idler, request.drawer) }
-  }
-
-  // The builder is only sent away if no train can be built, of any length.
-  claim if result == no_train {
-    every layout: Train { not request.can_build(layout) }
-  }
-
-  // Otherwise every train that the search found is printed, unless the run reports a bug.
-  claim result == no_train or result == failed_recheck or any report.report(list) returned text {
-    list.entries.size > 0
-      and (every found in search.search(request, most_stages).trains {
-        any entry in list.entries { idlers.is_resized(found, entry.train, idler) }
-      })
-      and Console.print(text.trim_end()) called
-  }
-
-  // That can only be a ratio that Python changed as it reduced it.
-  claim if result == failed_recheck { has_changed_a_ratio() }
-
-  outcome = search.search(request, most_stages)
-  if outcome.trains.is_empty() { return complain(no_train, report.why_no_train) }
-
-  trains = idlers.resize_each(outcome.trains, idler, request.drawer)
-  prove every at, resized in trains { request.is_best(resized) } by {
-    idlers.best_stays_best(request, outcome.trains[at], resized, idler)
-  }
-
-  list = Shortlist(request, with_reduced_ratios(trains))
-  Console.print(report.report(list).trim_end())
-  if report.idler_warning(trains, idler) is some(warning) { warn(warning) }
-
-  if outcome.gave_up_at is some(stages) { Console.print(report.shortlist_stopped_early(stages)) }
-
-  if list.rejected > 0 {
-    left_out = list.rejected.with_noun("train", "trains")
-    return complain(failed_recheck, "left out {left_out} that failed the recheck, which is a bug")
-  }
-
-  0
-}
-
-spec fn has_changed_a_ratio() -> Bool {
-  any Exact.lowest_terms(ratio) returned reduced { not reduced.value().equals(ratio.value()) }
-}
-
-fn with_reduced_ratios(trains: [Train]) -> List<Candidate> {
-  claim result.size == trains.size
-  claim every at, found in trains { result[at].train == found }
-  claim has_changed_a_ratio()
-    or every candidate in result { candidate.ratio.value().equals(candidate.train.true_ratio()) }
-
-  trains.map(found => Candidate { train: found, ratio: Exact.lowest_terms(found.ratio()) })
 }
