@@ -1,65 +1,13 @@
 // The command: reads the options, and hands them to the job that they ask for.
 import cli
-import ./drawer { Drawer, Teeth }
-import ./exact { Period, Years }
+import ./drawer { Drawer }
+import ./exact
 import ./exit { bad_usage, complain, failed_recheck }
-import ./halves { StageCount }
-import ./plan { Orrery, Planet }
+import ./options { Options }
 import ./plan_job { propose }
 import ./planets
-import ./recheck { Request }
 import ./report
 import ./shortlist_job { recommend }
-import ./train
-
-// Finds gear trains that keep an orrery's planet in step with the sky.
-data Options {
-  planet: List<Text>,  // the planet's period, such as 87.9691, or with --keep, Mars=686.98 for each
-  shaft: Period,  // the time that a turn of the driving shaft stands for, such as 7 or 1/24
-  cut: List<Text>,  // tooth counts that you can cut any number of, such as 12-100,127
-  own: List<Text>,  // wheels that you have, such as 20,48x2,60 for a 20, two 48s and a 60
-  opposite: Bool,  // turn the planet the opposite way to the shaft
-  stages: StageCount = 4,  // the most pairs of wheels in a train
-  idler: Teeth?,  // the idler's size in place of the smallest wheel, if you can cut or spare one
-  keep: Years?,  // plan all the planets from one drawer, each within a degree for this long
-}
-  where planet.size > 0, "--planet is needed",
-    cut.size + own.size > 0, "list your wheels with --cut, --own or both"
-
-Options is cli.Cli {
-  planet as "--planet [NAME=]DAYS",
-  shaft as "--shaft DAYS",
-  cut as "--cut TEETH",
-  own as "--own TEETH",
-  stages as "--stages N",
-  idler as "--idler TEETH",
-  keep as "--keep YEARS"
-}
-
-// Whether the request is just what the options ask for.
-spec fn Options.asks_for(self, request: Request) -> Bool {
-  @planet.size == 1
-    and exact.is_entered_as(request.target.planet, @planet[0])
-    and exact.is_entered_as(request.target.shaft, @shaft)
-    and (request.direction == :opposite) == @opposite
-}
-
-// Whether the orrery has just the planets, the directions and the years that the options ask for.
-spec fn Options.asks_to_plan(self, orrery: Orrery) -> Bool {
-  @keep is some(years)
-    and exact.is_entered_as(orrery.years, years)
-    and orrery.planets.size == @planet.size
-    and every at, planet in orrery.planets { @describes(planet, @planet[at]) }
-}
-
-spec fn Options.describes(self, planet: Planet, text: Text) -> Bool {
-  exact.is_entered_as(planet.target.shaft, @shaft) and any named: planets.Named {
-    named.is_written_as(text)
-      and planet.name == named.name
-      and exact.is_entered_as(planet.target.planet, named.period)
-      and (planet.direction == :opposite) == (named.is_reversed != @opposite)
-  }
-}
 
 fn main() -> u8 {
   claim never uses report.report except [recommend]
@@ -100,24 +48,8 @@ fn main() -> u8 {
 
 fn answer(options: Options, wheels: Drawer) -> u8 {
   if options.keep is some(years) {
-    return propose(read_orrery(options, years, wheels), options.stages, idler: options.idler)
+    return propose(options.orrery(years, wheels), options.stages, idler: options.idler)
   }
 
-  target = exact.read_target(planets.parse_single(options.planet), options.shaft)
-  direction: train.Direction = if options.opposite { :opposite } else { :same }
-  recommend(Request { target, direction, drawer: wheels }, options.stages, options.idler)
-}
-
-fn read_orrery(options: Options, years: Years, wheels: Drawer) -> Orrery {
-  claim if succeeds and options.keep == years {
-    options.asks_to_plan(result) and identical(result.drawer, wheels)
-  }
-
-  wanted = planets.parse_named(options.planet).map(named => Planet {
-    name: named.name,
-    target: exact.read_target(named.period, options.shaft),
-    direction: if named.is_reversed != options.opposite { :opposite } else { :same },
-  })
-
-  Orrery { planets: wanted, years: exact.read_years(years), drawer: wheels }
+  recommend(options.request(wheels), options.stages, options.idler)
 }
