@@ -49,6 +49,12 @@ pub fn recommend(request: Request, most_stages: StageCount, idler: Teeth?) -> u8
   }
 
   list = Shortlist(request, exact.with_reduced_ratios(trains))
+
+  // Each is the best of its length, so none pushes another off the list.
+  prove if list.rejected == 0 {
+    every resized in trains { list.shows(resized) }
+  }
+
   Console.print(report.report(list).trim_end())
   if report.idler_warning(trains, idler) is some(warning) { warn(warning) }
   if outcome.gave_up_at is some(stages) { Console.print(report.shortlist_stopped_early(stages)) }
