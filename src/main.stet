@@ -9,7 +9,7 @@ import ./planets
 import ./report
 import ./shortlist_job { recommend }
 
-fn main() -> u8 {
+pub fn main() -> u8 {
   claim never uses report.report except [recommend]
   claim before recommend(request, most_stages, idler) {
     any cli.read<Options>(_, _, _, _, _) returned options {
