@@ -1,5 +1,6 @@
 // Asks Python's fractions module for exact values. exact.py answers the port.
 import big { Integer, Nat }
+import json
 import ./fraction { Fraction }
 import ./rational { Rational }
 import ./recheck { Candidate }
@@ -10,6 +11,15 @@ import ./train { Train }
 pub type Period = Text
   where is_period(it),
     "has to be a number of days above 0, such as 87.9691 or 1/24, in at most 100 characters"
+
+// Period's message, for a period that std/cli doesn't read. A `where` can't name a constant, so the
+// build gets the words by having a reader refuse an empty one.
+pub const not_a_period: Text = period_refusal()
+
+fn period_refusal() -> Text {
+  _ = json.decode<Period>(`""`) catch e { return "{e.reason}" }
+  panic("an empty text isn't a period")
+}
 
 pub type Years = Text
   where is_period(it),

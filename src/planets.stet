@@ -4,7 +4,7 @@ import ./plan { max_planets }
 
 pub table Mistake | message: Str {
   needs_keep      | "a name or a second planet asks for a plan, which needs --keep YEARS"
-  bad_period      | "has to be a number of days above 0, such as 87.9691 or 1/24, in at most 100 characters"
+  bad_period      | exact.not_a_period
   too_many        | "a plan has at most 12 planets"
   no_name         | "with --keep, each planet is NAME=DAYS, such as Mars=686.98"
   bad_name        | "a name can't have a control character"

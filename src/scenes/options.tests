@@ -28,6 +28,21 @@ test "a mistake on the command line is explained" with scenarios {
   })
 }
 
+test "a bad period is explained in the same words, wherever it's given" with scenarios {
+  (arguments, option) = each(
+    ("--planet 0 --shaft 1", "--planet"),
+    ("--planet Week=0 --shaft 1 --keep 1", "--planet"),
+    ("--planet 7 --shaft 0", "--shaft"),
+  )
+
+  with_tool(() => {
+    expect run_command("{arguments} --cut 12") == CommandResult {
+      exit_code: 2,
+      stderr: "orrery: {option}: has to be a number of days above 0, such as 87.9691 or 1/24, in at most 100 characters (see --help)\n",
+    }
+  })
+}
+
 test "a count that's written first is refused" with scenarios {
   with_tool(() => {
     result = run_command("--planet 686.98 --shaft 365.25636 --own 2x48,3x20,42,79")
