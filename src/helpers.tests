@@ -2,8 +2,17 @@ import random
 import ./drawer { Drawer, Teeth }
 import ./fraction { Fraction }
 import ./plan { Orrery, Planet }
+import ./recheck { Candidate }
 import ./target { Target }
-import ./train { Direction }
+import ./train { Direction, Stage, Train }
+
+// A train of one stage.
+pub fn pair(driver: Teeth, driven: Teeth, idler: Teeth? = none) -> Train {
+  Train { stages: [Stage { driver, driven }], idler }
+}
+
+// The train with its true ratio.
+pub fn candidate_of(train: Train) -> Candidate { Candidate { train, ratio: train.ratio() } }
 
 // A target with this ratio, for a shaft that turns once in `shaft` days.
 pub fn target_of(ratio: Fraction, shaft: Fraction = Fraction(1, 1)) -> Target {

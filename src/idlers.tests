@@ -1,8 +1,4 @@
-import ./train { Stage }
-
-fn pair(driver: Teeth, driven: Teeth, idler: Teeth? = none) -> Train {
-  Train { stages: [Stage { driver, driven }], idler }
-}
+import ./helpers { pair }
 
 test "only idlers are swapped, and only if a size was chosen" {
   drawer = Drawer.parse(["12-60"], [])

@@ -1,9 +1,8 @@
 import random
 import ./drawer { Drawer, Teeth }
 import ./fraction { Fraction }
-import ./helpers { draw_workshop, orrery_of }
+import ./helpers { candidate_of, draw_workshop, orrery_of }
 import ./plan { Plan }
-import ./recheck { Candidate }
 import ./train { Direction, Train }
 
 // A small orrery. Each ratio is a count of sixtieths, and so is the tolerance.
@@ -147,8 +146,7 @@ fn Puzzle.hopeless(self) -> List<Text> {
 
 // Reads the planner's trains as layouts, once they've passed their recheck.
 fn Puzzle.read(self, trains: [Train]) -> List<Layout> {
-  candidates = trains.map(train => Candidate { train, ratio: train.ratio() })
-  expect Plan.of(@orrery(), candidates) is not none
+  expect Plan.of(@orrery(), trains.map(candidate_of)) is not none
 
   List.filled_by(trains.size, at => @layout(at, Train { ..trains[at], idler: none }.wheels()))
 }

@@ -1,33 +1,33 @@
-import ./helpers { target_of }
+import ./helpers { pair, target_of }
 import ./train { Stage }
 
 fn third(direction: Direction, own: Str) -> Request {
   Request { target: target_of(Fraction(1, 3)), direction, drawer: Drawer.parse([], [own]) }
 }
 
-fn pair(idler: drawer.Teeth?, ratio: Fraction = Fraction(1, 3)) -> Candidate {
-  Candidate { train: Train { stages: [Stage { driver: 20, driven: 60 }], idler }, ratio }
-}
+// Each ratio is reduced to 1/3, as Python would give it.
+const direct = Candidate { train: pair(20, 60), ratio: Fraction(1, 3) }
+const with_idler = Candidate { train: pair(20, 60, 20), ratio: Fraction(1, 3) }
 
 test "a sound train survives, with its miss" {
-  expect third(:opposite, "20,60").recheck(pair(none))?.is_exact() == true
+  expect third(:opposite, "20,60").recheck(direct)?.is_exact() == true
 
   request = Request { ..third(:opposite, "20,60"), target: target_of(Fraction(1, 2)) }
-  expect request.recheck(pair(none))?.miss == Fraction(1, 6)
+  expect request.recheck(direct)?.miss == Fraction(1, 6)
 }
 
 test "the idler has to come from the drawer too" {
-  expect third(:same, "20,60").recheck(pair(20)) is none
-  expect third(:same, "20x2,60").recheck(pair(20)) is not none
+  expect third(:same, "20,60").recheck(with_idler) is none
+  expect third(:same, "20x2,60").recheck(with_idler) is not none
 }
 
 test "a train that turns the wrong way is rejected" {
-  expect third(:same, "20x2,60").recheck(pair(none)) is none
-  expect third(:opposite, "20x2,60").recheck(pair(20)) is none
+  expect third(:same, "20x2,60").recheck(direct) is none
+  expect third(:opposite, "20x2,60").recheck(with_idler) is none
 }
 
 test "a ratio that the wheels don't give is rejected" {
-  expect third(:opposite, "20,60").recheck(pair(none, Fraction(1, 4))) is none
+  expect third(:opposite, "20,60").recheck(Candidate { ..direct, ratio: Fraction(1, 4) }) is none
 }
 
 test "a product that would wrap to the target isn't a match" {

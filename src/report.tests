@@ -1,7 +1,7 @@
 import ./drawer { Drawer }
 import ./fraction { Fraction }
-import ./helpers { orrery_of, target_of }
-import ./recheck { Candidate, Request }
+import ./helpers { candidate_of, orrery_of, pair, target_of }
+import ./recheck { Request }
 import ./train { Stage }
 
 test "a report shows each mesh, the idler, and which way the planet drifts" {
@@ -13,10 +13,10 @@ test "a report shows each mesh, the idler, and which way the planet drifts" {
 
   first = Stage { driver: 8, driven: 24 }
   candidates = [
-    Train { stages: [Stage { driver: 8, driven: 100 }] },
+    pair(8, 100),
     Train { stages: [first, Stage { driver: 50, driven: 199 }], idler: 9 },
     Train { stages: [first, Stage { driver: 10, driven: 20 }, Stage { driver: 10, driven: 20 }] },
-  ].map(layout => Candidate { train: layout, ratio: layout.ratio() })
+  ].map(candidate_of)
 
   // The first misses by 1/300 of a turn a day, which is 1.2°, and the second by 1/2388.
   expect report(Shortlist(request, candidates)) == """
@@ -50,8 +50,7 @@ test "the drift and the period are in days, whatever a turn of the shaft stands 
     drawer: Drawer.parse(["8-200"], []),
   }
 
-  layout = Train { stages: [Stage { driver: 8, driven: 100 }] }
-  text = report(Shortlist(request, [Candidate { train: layout, ratio: layout.ratio() }]))
+  text = report(Shortlist(request, [candidate_of(pair(8, 100))]))
   expect text.contains("loses 1° in 5.83 days") and text.contains("period about 87.5 days")
 }
 
@@ -62,10 +61,7 @@ test "a plan shows each planet's train, and where its wheels come from" {
     Drawer.parse(["20,41"], ["60,20,9x3"]),
   )
 
-  candidates = [
-    Train { stages: [Stage { driver: 20, driven: 60 }] },
-    Train { stages: [Stage { driver: 20, driven: 41 }], idler: 20 },
-  ].map(layout => Candidate { train: layout, ratio: layout.ratio() })
+  candidates = [pair(20, 60), pair(20, 41, 20)].map(candidate_of)
 
   expect plan_report(Plan.of(orrery, candidates) else panic("the plan is sound")) == """
     P1, the opposite way round

@@ -1,7 +1,7 @@
 import big { Integer }
 import random
 import ./drawer { Drawer, Teeth }
-import ./helpers { draw_workshop, target_of }
+import ./helpers { candidate_of, draw_workshop, target_of }
 import ./train { Direction }
 
 fn wheels_for(
@@ -156,6 +156,6 @@ test "the search agrees with trying every layout" (puzzle: Puzzle) {
     layout = puzzle.score(found.wheels())
     expect layout.wheel_count == expected[at].wheel_count and layout.teeth == expected[at].teeth
     expect layout.gap * expected[at].driven == expected[at].gap * layout.driven
-    expect request.recheck(recheck.Candidate { train: found, ratio: found.ratio() }) is not none
+    expect request.recheck(candidate_of(found)) is not none
   }
 }

@@ -1,6 +1,6 @@
 import ./drawer { Drawer, Teeth }
 import ./fraction { Fraction }
-import ./helpers { target_of }
+import ./helpers { candidate_of, target_of }
 import ./train { Stage, Train }
 
 // Trains for a ratio of 1/3, with an idler wherever one is needed.
@@ -13,8 +13,7 @@ fn ranked(trains: [List<(Teeth, Teeth)>]) -> Shortlist {
 
   Shortlist(request, trains.map(pairs => {
     stages = pairs.map(((driver, driven)) => Stage { driver, driven })
-    proposed = Train { stages, idler: if stages.size % 2 == 0 { 10 } else { none } }
-    Candidate { train: proposed, ratio: proposed.ratio() }
+    candidate_of(Train { stages, idler: if stages.size % 2 == 0 { 10 } else { none } })
   }))
 }
 
