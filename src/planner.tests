@@ -15,19 +15,27 @@ type Puzzle {
 
 const cuttable = 99
 
+fn draw_planets(edit rng: random.Rng, count: Int, ratios: [Int]) -> List<(Int, Direction)> {
+  List.filled_by(count, _ => (ratios[rng.below(ratios.size)], Direction.all[rng.below(2)]))
+}
+
+// Up to `most` planets, whose ratios are mostly round. One time in `twin_odds`, the first is made
+// the same as the last.
+fn draw_with_twins(edit rng: random.Rng, most: Int, twin_odds: Int) -> List<(Int, Direction)> {
+  count = 1 + rng.below(most)
+  var wanted = draw_planets(edit rng, count, [10, 15, 20, 24, 30, 37, 40, 45, 60, 71, 90, 120, 225])
+  if rng.below(twin_odds) == 0 { wanted[0] = wanted[count - 1] }
+
+  wanted
+}
+
 // The sizes are small and the ratios are round, so planets often tie and want the same wheels.
 fn Puzzle.new(seed: u64) -> Puzzle {
   var rng = random.new(seed), supply = Map<Teeth, Int>()
   for _ in 0..4 + rng.below(9) { supply.increment(Teeth(2 + rng.below(9))) }
   if rng.below(4) == 0 { supply[Teeth(2 + rng.below(9))] = cuttable }
 
-  ratios = [10, 15, 20, 24, 30, 37, 40, 45, 60, 71, 90, 120, 225]
-  var wanted = List.filled_by(1 + rng.below(3), _ => {
-    (ratios[rng.below(ratios.size)], Direction.all[rng.below(2)])
-  })
-
-  if rng.below(4) == 0 { wanted[0] = wanted[wanted.size - 1] }
-
+  wanted = draw_with_twins(edit rng, 3, twin_odds: 4)
   Puzzle { wanted, tolerance: 1 + rng.below(5), supply, most_stages: StageCount(1 + rng.below(3)) }
 }
 
@@ -39,8 +47,7 @@ fn Puzzle.tied(edit rng: random.Rng) -> Puzzle {
   count = if most_stages == 1 { 4 + rng.below(2) } else { 2 + rng.below(2) }
   for _ in 0..4 * count + rng.below(3) { supply.increment(sizes[rng.below(sizes.size)]) }
 
-  ratios = [15, 20, 24, 30, 40, 45, 60, 90, 120]
-  wanted = List.filled_by(count, _ => (ratios[rng.below(ratios.size)], Direction.all[rng.below(2)]))
+  wanted = draw_planets(edit rng, count, [15, 20, 24, 30, 40, 45, 60, 90, 120])
   Puzzle { wanted, tolerance: 0, supply, most_stages }
 }
 
@@ -50,13 +57,7 @@ fn Puzzle.with_cut(edit rng: random.Rng, most_planets: Int) -> Puzzle {
   var supply = Map.of(drawer.owned.keys(), teeth => (teeth, Int(drawer.owned[teeth])))
   for teeth in drawer.cuttable { supply[teeth] = cuttable }
 
-  ratios = [10, 15, 20, 24, 30, 37, 40, 45, 60, 71, 90, 120, 225]
-  var wanted = List.filled_by(1 + rng.below(most_planets), _ => {
-    (ratios[rng.below(ratios.size)], Direction.all[rng.below(2)])
-  })
-
-  if rng.below(2) == 0 { wanted[0] = wanted[wanted.size - 1] }
-
+  wanted = draw_with_twins(edit rng, most_planets, twin_odds: 2)
   Puzzle { wanted, tolerance: rng.below(5), supply, most_stages: StageCount(1 + rng.below(3)) }
 }
 
@@ -178,10 +179,43 @@ test "of every way that's exact, the plan has the fewest teeth" (seed: u64) {
   for _ in 0..20 { expect_best(Puzzle.tied(edit rng)) }
 }
 
+// ## Rare puzzles
 // Each of these catches a slip in the pruning that few drawn puzzles do.
-test "the plan is the best for some rare puzzles" {
-  expect_best(Puzzle(each(2_706_844_689, 17_806_383_548_435_942_376, 7_188_870_166_136_681_910)))
+
+// The slip is in `Sharer.roles`: giving two planets one kind for their ratio and direction alone.
+// The first planet's train is 6/25 here, and its twin's is the less accurate 2/9.
+test "planets that are alike aren't taken for twins once they're held to different misses" {
+  expect_best(Puzzle {
+    wanted: [(15, :same), (30, :opposite), (15, :same)],
+    tolerance: 2,
+    supply: Map.of_pairs([(6, 1), (8, 1), (9, 3), (10, 2), (4, 2), (2, 1)]),
+    most_stages: 3,
+  })
 }
+
+// The slip is in `Sharer.try_length`: trying no more trains after one that takes a single scarce
+// wheel, as if it took none.
+test "a train that's partly cut may still take the wheel that another planet needs" {
+  expect_best(Puzzle {
+    wanted: [(120, :opposite), (45, :same), (20, :same)],
+    tolerance: 1,
+    supply: Map.of_pairs([(8, 3), (4, 3), (2, 1), (3, 1), (9, 1), (6, cuttable)]),
+    most_stages: 1,
+  })
+}
+
+// The slip is in `steepness.affordable_stages`: taking three spare wheels to be too few for a
+// stage. Here the last planet goes from two wheels to five.
+test "three spare wheels buy a stage and its idler" {
+  expect_best(Puzzle {
+    wanted: [(24, :opposite), (45, :same), (24, :opposite)],
+    tolerance: 2,
+    supply: Map.of_pairs([(10, 4), (8, 2), (2, 1), (6, 1), (9, 1), (5, 1), (7, cuttable)]),
+    most_stages: 3,
+  })
+}
+
+// ## Limits
 
 test "a search that's cut short says so, and has no train that a simpler one could replace" (
   seed: u64,
