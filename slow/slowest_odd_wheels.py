@@ -9,10 +9,10 @@ import time
 from collections import Counter
 
 sys.path.insert(0, str(pathlib.Path(__file__).resolve().parent.parent / "test"))
-from odd_wheels import CLOSING, finished_plan
-from plans import Orrery
-from read_back import read_shortlist
-from speed import easy_sizes
+from support.orreries import Orrery, finished_plan
+from support.printed import CLOSING
+from support.shortlists import read_shortlist
+from support.wheels import easy_sizes, supply_of
 
 SECONDS = 150
 
@@ -21,7 +21,7 @@ def slowest_plan():
     """Each tooth product can be made in very many ways, and the best plans tie."""
     planets = {f"P{at}": "180000" for at in range(12)}
     orrery = Orrery(planets, "100000", Counter([7, 127, 131, 1000]), easy_sizes(24, 200, 19), "1", 6)
-    trains, _ = finished_plan(orrery, seconds=SECONDS)
+    trains, _ = finished_plan(orrery, SECONDS)
     assert sum(map(len, trains)) == 143
 
 
@@ -29,7 +29,7 @@ def slowest_shortlist():
     """The odd wheels are prime, so they add the most products, and the periods are the longest."""
     planet, shaft = f"1.000001{7**300}"[:100], f"1.000000{3**300}"[:100]
     options = ["--cut", "20-80", "--own", "977,983,991,997", "--stages", "6"]
-    supply = Orrery({}, "1", Counter([977, 983, 991, 997]), range(20, 81)).supply()
+    supply = supply_of(range(20, 81), [977, 983, 991, 997])
     shortlist, output = read_shortlist(planet, shaft, False, options, supply, SECONDS)
     assert shortlist[-1][0] == 12 and output.endswith(CLOSING)
 

@@ -6,7 +6,10 @@ import time
 from collections import Counter
 
 sys.path.insert(0, str(pathlib.Path(__file__).resolve().parent.parent / "test"))
-from plans import OLD_WHEELS, SKY, STOPPED, Orrery
+from support.brute_force import qualifying_trains
+from support.orreries import Orrery
+from support.printed import STOPPED
+from support.samples import OLD_WHEELS, SKY
 
 
 def run_twice(orrery):
@@ -26,7 +29,7 @@ def stops_with_a_plan(orrery):
     trains = orrery.read(result.stdout)
     spare = orrery.supply() - sum((wheels for wheels, _ in trains), Counter())
     for name, (wheels, _) in zip(orrery.planets, trains):
-        assert not orrery.trains(name, spare + wheels, most_wheels=wheels.total() - 1)
+        assert not qualifying_trains(orrery, name, spare + wheels, most_wheels=wheels.total() - 1)
 
 
 def stops_with_no_plan(orrery):

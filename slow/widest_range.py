@@ -4,6 +4,6 @@ import pathlib
 import sys
 
 sys.path.insert(0, str(pathlib.Path(__file__).resolve().parent.parent / "test"))
-from read_back import check_cut_range
+from support.brute_force import check_cut_range
 
 check_cut_range("87.9691", "365.25636", False, 8, 200, 4)

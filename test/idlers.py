@@ -3,8 +3,11 @@
 import random
 from collections import Counter
 
-from plans import SKY, Orrery, listed
-from read_back import PLANETS, PLENTY, follow, read_shortlist
+from support.orreries import Orrery
+from support.printed import follow, split_plan, split_shortlist
+from support.samples import PLANETS, SKY
+from support.shortlists import read_shortlist
+from support.wheels import listed, supply_of
 
 
 def take_apart(entry):
@@ -40,9 +43,10 @@ def check_plan(orrery, chosen):
         assert (result.stdout, result.stderr) == ("", usual.stderr)
         return []
 
-    *entries, summary, _ = result.stdout.split("\n\n")
-    is_chosen = compare(usual.stdout.split("\n\n")[:-2], entries, chosen, orrery.supply())
-    orrery.check_lists(summary, wheels_in(entries))
+    usual_entries, _ = split_plan(usual.stdout)
+    entries, lists = split_plan(result.stdout)
+    is_chosen = compare(usual_entries, entries, chosen, orrery.supply())
+    orrery.check_lists(lists, wheels_in(entries))
     if all(is_chosen):
         assert result.stderr == ""
     else:
@@ -53,7 +57,7 @@ def check_plan(orrery, chosen):
 def check_shortlist(planet, opposite, options, supply, chosen):
     def entries(*more):
         _, output = read_shortlist(planet, "365.25636", opposite, [*options, *more], supply)
-        return output.split("\n\n")[1:-1]
+        return split_shortlist(output)
 
     for before, after in zip(entries(), entries(f"--idler={chosen}"), strict=True):
         compare([before], [after], chosen, supply)
@@ -77,7 +81,7 @@ def small_drawers():
 def largest_inputs():
     widest = Orrery(SKY, "1", Counter(), range(1, 1001), stages=6)
     assert set(check_plan(widest, 1000)) == {True}
-    plenty = Counter({teeth: PLENTY for teeth in range(1, 1001)})
+    plenty = supply_of(range(1, 1001))
     check_shortlist("87.9691", True, ["--cut", "1-1000", "--stages", "6"], plenty, 1000)
 
 

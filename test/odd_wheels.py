@@ -2,8 +2,11 @@
 """Runs wide ranges of --cut beside a few odd wheels, which are owned and can't be cut."""
 from collections import Counter
 
-from plans import SKY, Orrery, first_planets
-from read_back import follow, read_shortlist
+from support.orreries import Orrery, finished_plan
+from support.printed import CLOSING
+from support.samples import SKY, first_planets
+from support.shortlists import read_shortlist
+from support.wheels import supply_of
 
 # Each leaves room for a slow machine.
 QUICK = 10  # These runs take about a second.
@@ -50,24 +53,11 @@ Target: 1/60182 turns of the planet for each turn of the shaft, the same way rou
 Wheels on the same arbor turn together. Drift is measured against the periods as entered.
 Trains of 5 or more stages weren't searched, as there are too many. List fewer sizes to reach them.
 """
-CLOSING = (
-    "Wheels on the same arbor turn together. Drift is measured against the periods as entered.\n"
-)
-
-
-def finished_plan(orrery, *options, seconds=QUICK):
-    """Returns each planet's wheels, from the shaft on, and the lists of wheels."""
-    result = orrery.run(seconds, *options)
-    assert result.returncode == 0 and result.stdout.endswith(CLOSING)
-    if not options:
-        orrery.read(result.stdout)
-    *entries, lists, _ = result.stdout.split("\n\n")
-    return [follow(entry)[0] for entry in entries], lists.split("\n")
 
 
 def nine_planets():
     planets, owned = first_planets(8) | {"Pluto": "90560"}, Counter([8, 8, 365, 365])
-    trains, _ = finished_plan(Orrery(planets, "25", owned, range(15, 81), "29.530589"))
+    trains, _ = finished_plan(Orrery(planets, "25", owned, range(15, 81), "29.530589"), QUICK)
     assert trains == [
         [17, 44, 53, 61],
         [20, 54, 22, 62],
@@ -89,7 +79,8 @@ def too_few_to_share():
 
 def fewest_wheels():
     owned = Counter([6, 8, 200, 200])
-    trains, _ = finished_plan(Orrery(first_planets(6), "1", owned, range(30, 81), "29.530589", 6))
+    orrery = Orrery(first_planets(6), "1", owned, range(30, 81), "29.530589", 6)
+    trains, _ = finished_plan(orrery, QUICK)
     assert trains == [
         [34, 50, 39, 79],
         [32, 56, 46, 200],
@@ -104,7 +95,7 @@ def with_a_chosen_idler():
     sky = SKY | {"Pluto": "90560", "Nodes": "-6798.38"}
     planets = {name: sky[name] for name in "Moon Mercury Pluto Mars Nodes Neptune Ceres".split()}
     orrery = Orrery(planets, "1", Counter([127, 6, 10]), range(20, 73), "100", opposite=True)
-    trains, lists = finished_plan(orrery, "--idler", "40")
+    trains, lists = finished_plan(orrery, QUICK, "--idler", "40")
     assert trains == [
         [62, 26, 66, 40, 43],
         [25, 22],
@@ -154,7 +145,7 @@ def largest_plan():
     wheel_counts = []
     for owned in [[], [8, 144, 240, 997]]:
         orrery = Orrery(SKY, "10", Counter(owned), range(12, 121), "1", stages=5)
-        trains, _ = finished_plan(orrery, seconds=SLOW)
+        trains, _ = finished_plan(orrery, SLOW)
         wheel_counts.append(sum(map(len, trains)))
     assert wheel_counts[1] < wheel_counts[0]
 
@@ -176,7 +167,7 @@ def hopeless_beside_too_many_to_cut():
 def five_odd_wheels():
     """With one more than four, their half trains count toward the ten million."""
     options = ["--cut", "12-120", "--own", "8,127,131,137,365", "--stages", "5"]
-    supply = Orrery({}, "1", Counter([8, 127, 131, 137, 365]), range(12, 121)).supply()
+    supply = supply_of(range(12, 121), [8, 127, 131, 137, 365])
     _, output = read_shortlist("60182", "1", False, options, supply, SLOW)
     assert output == NEPTUNE_WITH_FIVE
 

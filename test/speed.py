@@ -4,21 +4,11 @@ import math
 import random
 from collections import Counter
 
-from read_back import PLENTY, follow, read_shortlist
+from support.printed import follow, split_shortlist
+from support.shortlists import read_shortlist
+from support.wheels import PLENTY, easy_sizes
 
 SECONDS = 30  # Each run takes a few at most, which leaves room for a slow machine.
-
-
-def easy_sizes(low, high, largest_prime):
-    """The tooth counts with only small factors, which a dividing head can index."""
-
-    def is_easy(teeth):
-        for factor in range(2, largest_prime + 1):
-            while teeth % factor == 0:
-                teeth //= factor
-        return teeth == 1
-
-    return list(filter(is_easy, range(low, high + 1)))
 
 
 def run_in_time(planet, shaft, sizes, held):
@@ -27,7 +17,7 @@ def run_in_time(planet, shaft, sizes, held):
     options = ["--stages", "6", option, ",".join(f"{teeth}{count}" for teeth in sizes)]
     supply = Counter({teeth: held for teeth in sizes})
     shortlist, output = read_shortlist(planet, shaft, False, options, supply, SECONDS)
-    wheels, _ = follow(output.split("\n\n")[-2])
+    wheels, _ = follow(split_shortlist(output)[-1])
     return wheels, shortlist[-1][1]
 
 
