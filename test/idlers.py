@@ -2,6 +2,7 @@
 """Runs the built program with and without --idler, and checks that only the idlers change."""
 import random
 from collections import Counter
+from dataclasses import replace
 
 from support.orreries import Orrery
 from support.printed import follow, split_plan, split_shortlist
@@ -37,16 +38,17 @@ def compare(before, after, chosen, supply):
 
 
 def check_plan(orrery, chosen):
-    usual, result = orrery.run(40), orrery.run(40, f"--idler={chosen}")
+    with_idler = replace(orrery, idler=chosen)
+    usual, result = orrery.run(40), with_idler.run(40)
     assert result.returncode == usual.returncode
     if usual.returncode:
         assert (result.stdout, result.stderr) == ("", usual.stderr)
         return []
 
+    with_idler.read(result.stdout)
     usual_entries, _ = split_plan(usual.stdout)
-    entries, lists = split_plan(result.stdout)
+    entries, _ = split_plan(result.stdout)
     is_chosen = compare(usual_entries, entries, chosen, orrery.supply())
-    orrery.check_lists(lists, wheels_in(entries))
     if all(is_chosen):
         assert result.stderr == ""
     else:

@@ -94,8 +94,9 @@ def fewest_wheels():
 def with_a_chosen_idler():
     sky = SKY | {"Pluto": "90560", "Nodes": "-6798.38"}
     planets = {name: sky[name] for name in "Moon Mercury Pluto Mars Nodes Neptune Ceres".split()}
-    orrery = Orrery(planets, "1", Counter([127, 6, 10]), range(20, 73), "100", opposite=True)
-    trains, lists = finished_plan(orrery, QUICK, "--idler", "40")
+    owned = Counter([127, 6, 10])
+    orrery = Orrery(planets, "1", owned, range(20, 73), "100", opposite=True, idler=40)
+    trains, lists = finished_plan(orrery, QUICK)
     assert trains == [
         [62, 26, 66, 40, 43],
         [25, 22],

@@ -17,13 +17,15 @@ class Orrery:
     shaft: str = "365.25636"
     stages: int = 4
     opposite: bool = False
+    idler: int | None = None
 
-    def run(self, seconds, *options):
-        arguments = ["--shaft", self.shaft, "--keep", self.years, *options]
+    def run(self, seconds):
+        arguments = ["--shaft", self.shaft, "--keep", self.years]
         arguments += [f"--planet={name}={days}" for name, days in self.planets.items()]
         arguments += ["--stages", str(self.stages)] + ["--opposite"] * self.opposite
         arguments += ["--own", listed(self.owned)] * bool(self.owned)
         arguments += ["--cut", ",".join(map(str, self.cut))] * bool(self.cut)
+        arguments += [f"--idler={self.idler}"] * bool(self.idler)
         return run(arguments, seconds)
 
     def supply(self):
@@ -53,9 +55,16 @@ class Orrery:
 
         used = sum((wheels for wheels, _ in trains), Counter())
         assert used <= self.supply()
-        assert idlers == sorted((self.supply() - used + Counter(idlers)).elements())[: len(idlers)]
+        self.check_idlers(idlers, self.supply() - used)
         self.check_lists(lists, used)
         return trains
+
+    def check_idlers(self, idlers, left):
+        """They have the chosen size unless there's none left, or with no choice, the smallest."""
+        if self.idler:
+            assert set(idlers) <= {self.idler} or not left[self.idler]
+        else:
+            assert idlers == sorted((left + Counter(idlers)).elements())[: len(idlers)]
 
     def check_lists(self, lists, used):
         assert lists == [
@@ -66,11 +75,10 @@ class Orrery:
         ]
 
 
-def finished_plan(orrery, seconds, *options):
-    """Returns each planet's wheels, from the shaft on, and the lists of wheels."""
-    result = orrery.run(seconds, *options)
+def finished_plan(orrery, seconds):
+    """Checks the plan. Returns each planet's wheels, from the shaft on, and the lists of wheels."""
+    result = orrery.run(seconds)
     assert result.returncode == 0 and result.stdout.endswith(CLOSING)
-    if not options:
-        orrery.read(result.stdout)
+    orrery.read(result.stdout)
     entries, lists = split_plan(result.stdout)
     return [follow(entry)[0] for entry in entries], lists
